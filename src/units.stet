@@ -1,0 +1,19 @@
+// The numbers that pass between the driver and the hardware.
+
+pub const slider_count = 16
+pub const max_position = 4095
+pub const max_power = 1000
+
+// How far a position reading may be from the truth, apart from a lone spike.
+pub const position_noise = 4
+
+pub type SliderIndex = Int where 0 <= it < slider_count
+
+// Counts along the slider's 100 mm of travel, so about 41 to a millimeter.
+pub type Position = Int where 0 <= it <= max_position
+
+// Thousandths of the motor's full power. A positive one pushes toward higher positions.
+pub type Power = Int where -max_power <= it <= max_power
+
+// What one slider's sensors say in one tick.
+pub data Reading { position: Position, capacitance: u16 }
