@@ -5,13 +5,8 @@ pub module
 
 import arrays
 import random
+import ./faders { Position, Power, Reading }
 import ./src/units { max_position, position_noise, slider_count }
-
-pub type Power = units.Power
-
-pub type Reading = units.Reading
-
-pub type Position = units.Position
 
 const steps_per_tick = 4
 const idle_capacitance = 400
@@ -107,8 +102,16 @@ fn Slider.friction(self) -> F64 {
   even * (1.0 + @mechanics.unevenness * (@position / 150.0).sin())
 }
 
+pub data Desk { sliders: [Slider; slider_count] }
+
 // Sixteen sliders at one position, each with mechanics of its own.
-pub fn desk(seed: Int, position: Position = 0) -> [Slider; slider_count] {
+pub fn Desk.new(seed: Int, position: Position = 0) -> Desk {
   var rng = random.new(seed)
-  arrays.filled_by(_ => Slider(position, Mechanics.draw(edit rng), rng.below(1 << 60)))
+  Desk {
+    sliders: arrays.filled_by(_ => Slider(position, Mechanics.draw(edit rng), rng.below(1 << 60))),
+  }
+}
+
+pub fn Desk.read(edit self) -> [Reading; slider_count] {
+  arrays.filled_by(index => @sliders[index].read())
 }

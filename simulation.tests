@@ -38,8 +38,8 @@ test "a finger drags the cap, and is sensed unless it's gloved" {
 }
 
 test "readings are noisy, within the noise that the driver allows for" (seed: Int) {
-  var sliders = desk(seed, 2000)
-  errors = List.filled_by(200, _ => sliders[0].read().position - 2000)
+  var desk = Desk(seed, 2000)
+  errors = List.filled_by(200, _ => desk.read()[0].position - 2000)
   expect errors.all(error => error.abs() <= 4)
   expect errors.any(error => error.abs() >= 2)
 }

@@ -15,6 +15,10 @@ pub type Tick = Int where 0 <= it <= 1 << 48
 // Counts along the slider's 100 mm of travel, so about 41 to a millimeter.
 pub type Position = Int where 0 <= it <= max_position
 
+// Counts in each tick. A sticky slider comes loose at about the lowest of these, and the motor
+// can't brake from above the highest without a jolt.
+pub type Speed = Int where 4 <= it <= 16
+
 // Thousandths of the motor's full power. A positive one pushes toward higher positions.
 pub type Power = Int where -max_power <= it <= max_power
 

@@ -1,0 +1,35 @@
+// All that the driver does for one slider.
+
+import ./sensors { PositionFilter }
+import ./servo { Servo }
+import ./settings { Settings }
+import ./track { Track }
+import ./units { Position, Power, Reading, Tick }
+
+// What comes of one tick, for one slider.
+pub data Response {
+  power: Power = 0,  // For the motor, until the next tick.
+}
+
+pub type Channel {
+  pub track: Track = Track(),
+  filter: PositionFilter = PositionFilter(),
+  pub readonly position: Position? = none,
+  pub readonly servo: Servo = Servo(),
+}
+
+pub fn Channel.new() -> Channel { Channel {} }
+
+pub fn Channel.tick(edit self, now: Tick, reading: Reading, settings: Settings) -> Response {
+  goal = @track.goal(now)
+  @position = @filter.add(reading.position)
+  position = @position else return Response {}
+
+  if goal is some(wanted) {
+    @servo.follow(wanted, position, settings)
+  } else {
+    @servo.rest(position)
+  }
+
+  Response { power: @servo.power }
+}

@@ -1,0 +1,60 @@
+// What's been learned of a slider's friction, and the rising push that measures it.
+
+import ./glide { Direction }
+import ./units { Position, Power, position_noise }
+
+// Nothing is known of a new slider, so its push starts low enough for the loosest one.
+const first_push = 60.0
+
+// A push jumps to this share of the learned sticking, and then rises by `push_rise` in each tick.
+const head_start = 0.85
+const push_rise = 4.0
+
+// A slider's movement stands out at this distance, from the noise in its reading and in its origin.
+// By then it has been loose for about this many ticks, and has reached about this speed.
+const notice_distance = F64(position_noise) + 2.0
+const notice_ticks = 11.0
+pub const notice_speed = 1.5
+
+// Until sliding friction has been measured, it's taken to be this share of sticking.
+const usual_sliding_share = 0.75
+
+// Each move shifts what's been learned this share of the way to what it measured.
+const learning_rate = 0.5
+
+// The motor power that starts a slider moving, and the power that keeps it moving.
+pub data Friction { sticking: F64, sliding: F64 }
+
+pub fn learn(known: Friction?, measured: Friction) -> Friction {
+  before = known else return measured
+  Friction {
+    sticking: before.sticking + (measured.sticking - before.sticking) * learning_rate,
+    sliding: before.sliding + (measured.sliding - before.sliding) * learning_rate,
+  }
+}
+
+// A push on a stuck slider, which rises until the slider moves.
+pub type Push { origin: F64, pub readonly direction: Direction, effort: F64 }
+
+pub fn Push.new(origin: F64, direction: Direction, known: Friction?) -> Push {
+  Push {
+    origin,
+    direction,
+    effort: known.map(friction => friction.sticking * head_start) else first_push,
+  }
+}
+
+// Returns the force for the next tick. It only rises once the motor's power has caught up with it.
+pub fn Push.rise(edit self, power: Power) -> F64 {
+  if F64(power) * @direction.sign > @effort - push_rise { @effort += push_rise }
+  @effort * @direction.sign
+}
+
+// Returns what the push has measured, or none if the slider is still stuck.
+pub fn Push.breakaway(self, position: Position, known: Friction?) -> Friction? {
+  if (F64(position) - @origin) * @direction.sign <= notice_distance { return none }
+
+  sticking = max(@effort - push_rise * notice_ticks, first_push)
+  sliding = min(known?.sliding else sticking * usual_sliding_share, sticking)
+  Friction { sticking, sliding }
+}

@@ -1,0 +1,12 @@
+test "noise isn't taken for a breakaway, even if the origin is off as well" {
+  push = Push(998.5, :up, none)
+  expect push.breakaway(1004, none) is none
+  expect push.breakaway(990, none) is none
+  expect push.breakaway(1006, none) is not none
+}
+
+test "a push starts just under what's been learned" {
+  var push = Push(1000.0, :down, Friction { sticking: 400.0, sliding: 300.0 })
+  expect push.rise(0) == -340.0
+  expect push.rise(-340) == -344.0
+}

@@ -1,0 +1,113 @@
+// Carries a moving slider one way, to its aim. Nearly all of the power is feedforward, worked out
+// from a smooth plan, so the feedback can be gentle and doesn't turn the sensor's noise into a
+// buzz. Lengths are in counts, times in ticks, and forces in motor power.
+
+import ./track { Goal, lead_ticks }
+import ./units { Position, Power, Speed }
+
+// The nominal slider: the force for each unit of acceleration, and of speed.
+const inertia = 280.0
+const drag = 14.0
+
+const max_acceleration = 0.5
+
+// A slider that eased all the way to a halt would stick short of its aim. So it keeps this speed
+// until it's this close, and friction does the rest.
+const landing_speed = 1.0
+const landing_distance = 1.0
+
+// No slider can glide as slowly as this many counts in `lead_ticks`. It follows such a mix in
+// steps.
+const crawl = 4
+
+// The feedback's force for each count of error, and for each unit of error in the speed. It's
+// averaged over a few ticks, to take the hiss out of it.
+const position_gain = 5.0
+const speed_gain = 55.0
+const feedback_ticks = 2.0
+
+// The observer's errors shrink by this factor in each tick. Its gains put all three poles there.
+const pole = 0.8
+const position_correction = 1.0 - pole * pole * pole
+const speed_correction = 1.5 * (1.0 - pole) * (1.0 - pole) * (1.0 + pole)
+const load_correction = inertia * (1.0 - pole) * (1.0 - pole) * (1.0 - pole)
+
+// The observer starts from a guess at the speed, so its load means nothing for this long.
+const warmup_ticks = 24
+
+// Sliding friction is the load's average over about this many ticks.
+const learning_ticks = 28.0
+
+pub table Direction | sign: F64 {
+  down              | -1.0
+  up                | 1.0
+}
+
+data Motion { position: F64, speed: F64 }
+
+fn Motion.advance(edit self, acceleration: F64) {
+  @position += @speed + acceleration / 2.0
+  @speed += acceleration
+}
+
+// Its positions, speeds and forces are all measured along its direction.
+pub type Glide {
+  direction: Direction,
+  planned: Motion,
+  observed: Motion,
+  load: F64,  // The observed force of all that holds the slider back.
+  feedback: F64 = 0.0,
+  warmup_left: Size = warmup_ticks,
+  pub readonly sliding_friction: F64,
+}
+
+// Takes over a slider that has just come unstuck, and is moving at about `speed`.
+pub fn Glide.new(
+  position: Position,
+  direction: Direction,
+  speed: F64,
+  sliding_friction: F64,
+) -> Glide {
+  motion = Motion { position: F64(position) * direction.sign, speed }
+  Glide { direction, planned: motion, observed: motion, load: sliding_friction, sliding_friction }
+}
+
+fn Glide.along(self, value: Int) -> F64 { F64(value) * @direction.sign }
+
+// Takes in where the slider is after a tick at this power.
+pub fn Glide.observe(edit self, position: Position, power: Power) {
+  @observed.advance((@along(power) - drag * @observed.speed - @load) * (1.0 / inertia))
+  surprise = @along(position) - @observed.position
+  @observed.position += position_correction * surprise
+  @observed.speed += speed_correction * surprise
+  @load -= load_correction * surprise
+
+  if @warmup_left > 0 {
+    @warmup_left -= 1
+  } else {
+    @sliding_friction += (@load - @sliding_friction) * (1.0 / learning_ticks)
+  }
+}
+
+// Plans the next tick, and returns the force for it, toward higher positions.
+pub fn Glide.steer(edit self, goal: Goal, top_speed: Speed) -> F64 {
+  // The plan is critically damped, so it doesn't overshoot, and trails a ramp by `lead_ticks`.
+  gap = @along(goal.ahead) - @planned.position
+  least_speed = if (goal.ahead - goal.now).abs() <= crawl { landing_speed } else { 0.0 }
+  wanted_speed = min(max(gap / F64(lead_ticks), least_speed), F64(top_speed))
+  wanted_acceleration = (wanted_speed - @planned.speed) * (4.0 / F64(lead_ticks))
+  acceleration = wanted_acceleration.clamp(-max_acceleration, max_acceleration)
+
+  feedforward = inertia * acceleration + drag * @planned.speed + @sliding_friction
+  correction = position_gain * (@planned.position - @observed.position)
+    + speed_gain * (@planned.speed - @observed.speed)
+
+  @feedback += (correction - @feedback) / feedback_ticks
+  @planned.advance(acceleration)
+  (feedforward + @feedback) * @direction.sign
+}
+
+// Whether the slider has reached its aim, or the mix has turned around and passed it.
+pub fn Glide.is_over(self, goal: Goal) -> Bool {
+  @along(goal.ahead) - @observed.position <= landing_distance
+}

@@ -1,0 +1,13 @@
+import ./units { Speed, max_position }
+
+// A sticky slider jumps some 25 counts as it comes loose. With a smaller tolerance than this, it
+// would hop back and forth over its target.
+pub type Tolerance = Int where 12 <= it <= max_position
+
+pub data Settings {
+  // A slider that's resting this many counts from its target, or fewer, stays unpowered.
+  tolerance: Tolerance = 12,
+
+  // A lower speed is quieter, and takes longer over a jump in the mix.
+  top_speed: Speed = 12,
+}
