@@ -63,6 +63,9 @@ pub fn Driver.tick(edit self, readings: [Reading; slider_count]) -> [Response; s
 // Where a slider is, with spikes filtered out. This is none until the third tick.
 pub fn Driver.position(self, slider: SliderIndex) -> Position? { @channels[slider].position }
 
+// Whether a hand has the slider, so that its motor is off whatever the mix says.
+pub fn Driver.is_held(self, slider: SliderIndex) -> Bool { @channels[slider].hand.has_slider() }
+
 // This is none until the slider has finished a move.
 pub fn Driver.learned_friction(self, slider: SliderIndex) -> Friction? {
   @channels[slider].servo.friction

@@ -1,5 +1,6 @@
 // All that the driver does for one slider.
 
+import ./hand { Hand }
 import ./sensors { PositionFilter }
 import ./servo { Servo }
 import ./settings { Settings }
@@ -15,6 +16,7 @@ pub type Channel {
   pub track: Track = Track(),
   filter: PositionFilter = PositionFilter(),
   pub readonly position: Position? = none,
+  pub readonly hand: Hand = Hand(),
   pub readonly servo: Servo = Servo(),
 }
 
@@ -22,10 +24,11 @@ pub fn Channel.new() -> Channel { Channel {} }
 
 pub fn Channel.tick(edit self, now: Tick, reading: Reading, settings: Settings) -> Response {
   goal = @track.goal(now)
+  @hand.sense(reading.capacitance, settings)
   @position = @filter.add(reading.position)
   position = @position else return Response {}
 
-  if goal is some(wanted) {
+  if goal is some(wanted) and not @hand.has_slider() {
     @servo.follow(wanted, position, settings)
   } else {
     @servo.rest(position)

@@ -10,4 +10,8 @@ pub data Settings {
 
   // A lower speed is quieter, and takes longer over a jump in the mix.
   top_speed: Speed = 12,
-}
+
+  // A touch begins when the capacitance reaches the first, and ends when it falls to the second.
+  touch_capacitance: u16 = 1000,
+  release_capacitance: u16 = 700,
+} where release_capacitance < touch_capacitance

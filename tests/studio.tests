@@ -2,7 +2,7 @@
 // happened on the desk and not what the driver believes.
 
 import faders { Driver, Position, Settings, SliderIndex, Target }
-import /simulation { Desk }
+import /simulation { Desk, Finger }
 
 pub data Studio {
   driver: Driver,
@@ -24,6 +24,25 @@ pub fn Studio.distance(self, slider: SliderIndex, position: Int) -> F64 {
   (@desk.sliders[slider].position - F64(position)).abs()
 }
 
+// Puts a finger on the cap, wherever that is.
+pub fn Studio.grab(edit self, slider: SliderIndex, is_gloved: Bool = false, stiffness: F64 = 12.0) {
+  @desk.sliders[slider].finger = Finger {
+    position: @desk.sliders[slider].position,
+    stiffness,
+    is_gloved,
+  }
+}
+
+pub fn Studio.drag(edit self, slider: SliderIndex, distance: Int, ticks: Int) {
+  for _ in 0..ticks {
+    edit finger = @desk.sliders[slider].finger else panic("grab the slider first")
+    finger.position += F64(distance) / F64(ticks)
+    @run(1)
+  }
+}
+
+pub fn Studio.let_go(edit self, slider: SliderIndex) { @desk.sliders[slider].finger = none }
+
 pub fn Studio.run(edit self, ticks: Int) {
   for _ in 0..ticks { @tick(@desk.read()) }
 }
@@ -31,6 +50,8 @@ pub fn Studio.run(edit self, ticks: Int) {
 pub fn Studio.tick(edit self, readings: [faders.Reading; 16]) {
   for index, response in @driver.tick(readings) {
     edit slider = @desk.sliders[index]
+    if slider.finger is some(finger) and not finger.is_gloved { expect response.power == 0 }
+
     before = @powers[index]
     expect response.power.abs() <= 40 + if before * response.power > 0 { before.abs() } else { 0 }
 
