@@ -24,12 +24,15 @@ pub fn Channel.new() -> Channel { Channel {} }
 
 pub fn Channel.tick(edit self, now: Tick, reading: Reading, settings: Settings) -> Response {
   goal = @track.goal(now)
-  @hand.sense(reading.capacitance, settings)
   @position = @filter.add(reading.position)
+  @hand.sense_touch(reading.capacitance, @position else reading.position, settings)
   position = @position else return Response {}
 
+  _ = @hand.sense_movement(position, @servo.power)
   if goal is some(wanted) and not @hand.has_slider() {
-    @servo.follow(wanted, position, settings)
+    if @servo.follow(wanted, position, settings) is some(resistance) {
+      @hand.yield_to_resistance(resistance.earlier)
+    }
   } else {
     @servo.rest(position)
   }

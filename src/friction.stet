@@ -22,6 +22,13 @@ const usual_sliding_share = 0.75
 // Each move shifts what's been learned this share of the way to what it measured.
 const learning_rate = 0.5
 
+// No healthy slider needs a harder push than this, so one that does is being held.
+const max_push = 650.0
+
+// The most force that friction can explain. It leaves room for friction that varies along the
+// travel, and for a slider that's heavier than the nominal one.
+pub fn friction_limit(sticking: F64) -> F64 { sticking * 1.25 + 100.0 }
+
 // The motor power that starts a slider moving, and the power that keeps it moving.
 pub data Friction { sticking: F64, sliding: F64 }
 
@@ -52,9 +59,18 @@ pub fn Push.rise(edit self, power: Power) -> F64 {
 
 // Returns what the push has measured, or none if the slider is still stuck.
 pub fn Push.breakaway(self, position: Position, known: Friction?) -> Friction? {
-  if (F64(position) - @origin) * @direction.sign <= notice_distance { return none }
+  if @progress(position) <= notice_distance { return none }
 
   sticking = max(@effort - push_rise * notice_ticks, first_push)
   sliding = min(known?.sliding else sticking * usual_sliding_share, sticking)
   Friction { sticking, sliding }
 }
+
+// Whether the slider has gone the wrong way, or has stayed put under a push that should have freed
+// it.
+pub fn Push.is_resisted(self, position: Position, known: Friction?) -> Bool {
+  limit = known.map(friction => min(friction_limit(friction.sticking), max_push)) else max_push
+  @progress(position) < -notice_distance or @effort > limit
+}
+
+fn Push.progress(self, position: Position) -> F64 { (F64(position) - @origin) * @direction.sign }

@@ -38,6 +38,12 @@ const warmup_ticks = 24
 // Sliding friction is the load's average over about this many ticks.
 const learning_ticks = 28.0
 
+// Friction only ever holds a slider back, so a load below this is a hand that's pulling it along.
+const min_load = -80.0
+
+// Gentle feedback is slow to load a hand that only stands still, and the error shows that sooner.
+const max_error = 40.0
+
 pub table Direction | sign: F64 {
   down              | -1.0
   up                | 1.0
@@ -110,4 +116,9 @@ pub fn Glide.steer(edit self, goal: Goal, top_speed: Speed) -> F64 {
 // Whether the slider has reached its aim, or the mix has turned around and passed it.
 pub fn Glide.is_over(self, goal: Goal) -> Bool {
   @along(goal.ahead) - @observed.position <= landing_distance
+}
+
+// Whether something other than friction of up to `max_load` is acting on the slider.
+pub fn Glide.is_resisted(self, max_load: F64) -> Bool {
+  not (min_load <= @load <= max_load) or (@planned.position - @observed.position).abs() > max_error
 }

@@ -7,9 +7,15 @@ fn Glide.drive(edit self, edit slider: Slider, goal: Goal, top_speed: Speed) {
   @observe(slider.read().position, power)
 }
 
+// It has just come unstuck, as a glide expects.
 fn any_slider(seed: Int) -> Slider {
   var rng = random.new(seed)
-  Slider(1000, Mechanics.draw(edit rng), seed)
+  var slider = Slider(998, Mechanics.draw(edit rng), seed)
+  while slider.speed < 1.0 {
+    slider.advance((slider.mechanics.sticking * 1.2).to_int_clamped())
+  }
+
+  slider
 }
 
 test "a glide keeps near its top speed, and arrives without overshooting" (

@@ -1,20 +1,66 @@
-// Decides whether a hand has a slider.
+// Decides whether a hand has a slider, and which of the slider's movements are the hand's.
 
 import ./settings { Settings }
+import ./units { Position, Power, jitter }
 
 // A finger that rolls on the cap loses contact for a moment, so a touch lasts this much longer.
 const touch_hold_ticks = 50
 
-pub type Hand { pub readonly is_touching: Bool = false, hold_left: Size = 0 }
+// Nothing shows when a gloved hand leaves, so it keeps the slider this long after its last sign.
+const unseen_hold_ticks = 500
+
+// The loosest slider coasts for about 45 ticks from the top speed. Until this many have passed
+// with no power, any movement may be the motor's.
+pub const coast_ticks = 64
+
+// How many moves in a row have met resistance. More than this many are treated alike.
+pub const max_setbacks = 3
+pub type Setbacks = Int where 0 <= it <= max_setbacks
+
+type CoastTicks = Int where 0 <= it <= coast_ticks
+
+pub type Hand {
+  pub readonly is_touching: Bool = false,
+  hold_left: Size = 0,
+  pub readonly coast_left: CoastTicks = coast_ticks,
+  pub readonly anchor: Position = 0,  // Where the motor or the hand last left the slider.
+}
 
 pub fn Hand.new() -> Hand { Hand {} }
 
 pub fn Hand.has_slider(self) -> Bool { @hold_left > 0 }
 
 // Starts a tick. A touch counts from its first reading, with no filter to wait for.
-pub fn Hand.sense(edit self, capacitance: u16, settings: Settings) {
+pub fn Hand.sense_touch(edit self, capacitance: u16, position: Position, settings: Settings) {
+  was_touching = @is_touching
   @is_touching = capacitance >= settings.touch_capacitance
-    or (@is_touching and capacitance > settings.release_capacitance)
+    or (was_touching and capacitance > settings.release_capacitance)
 
-  if @is_touching { @hold_left = touch_hold_ticks } else if @hold_left > 0 { @hold_left -= 1 }
+  if @is_touching {
+    @hold_left = touch_hold_ticks
+  } else if @hold_left > 0 {
+    @hold_left -= 1
+
+    // The hand may have stopped just under `jitter` from the anchor. Noise would then carry the
+    // reading over it, long after the hand had gone.
+    if was_touching or @hold_left == 0 { @anchor = position }
+  }
+}
+
+// Takes in where the slider is after a tick at this power. If a hand has moved it, this returns
+// where from.
+pub fn Hand.sense_movement(edit self, position: Position, power: Power) -> Position? {
+  if power != 0 or @coast_left > 0 {
+    @coast_left = if power != 0 { coast_ticks } else { @coast_left - 1 }
+    @anchor = position
+  }
+
+  if (position - @anchor).abs() <= jitter { return none }
+  if not @is_touching { @hold_left = max(@hold_left, unseen_hold_ticks) }
+  replace(edit @anchor, position)
+}
+
+// Each setback doubles the wait, so that a hand that stays isn't tugged at twice a second.
+pub fn Hand.yield_to_resistance(edit self, earlier: Setbacks) {
+  @hold_left = unseen_hold_ticks << earlier
 }

@@ -1,10 +1,11 @@
 // Decides one motor's power. Each move is a push, a glide and a landing, and then the slider rests.
 
-import ./friction { Friction, Push, learn, notice_speed }
+import ./friction { Friction, Push, friction_limit, learn, notice_speed }
 import ./glide { Direction, Glide }
+import ./hand { Setbacks, max_setbacks }
 import ./settings { Settings, Tolerance }
 import ./track { Goal }
-import ./units { Position, Power, max_power, position_noise }
+import ./units { Position, Power, jitter, max_power, position_noise }
 
 // Power builds by at most this much in a tick, since a sudden push makes the belt click.
 const max_power_rise = 40
@@ -16,6 +17,8 @@ const average_ticks = 8.0
 data Rest { average_position: F64 = 0.0, landing_left: Size = landing_ticks }
 
 fn Rest.observe(edit self, position: Position) {
+  // A push measures from the average, so the landing starts over while the slider is still moving.
+  if (F64(position) - @average_position).abs() > F64(jitter) { @landing_left = landing_ticks }
   if @landing_left == landing_ticks { @average_position = F64(position) }
   @average_position += (F64(position) - @average_position) / average_ticks
   if @landing_left > 0 { @landing_left -= 1 }
@@ -26,6 +29,7 @@ type Phase = resting(Rest) | pushing(Push) | gliding(Move)
 
 pub type Servo {
   phase: Phase = :resting(Rest {}),
+  setbacks: Setbacks = 0,
   pub readonly power: Power = 0,
   pub readonly friction: Friction? = none,
 }
@@ -41,19 +45,37 @@ pub fn Servo.rest(edit self, position: Position) {
   if edit @phase is :resting(rest) { rest.observe(position) } else { @phase = :resting(Rest {}) }
 }
 
-// Sets the power for the next tick.
-pub fn Servo.follow(edit self, goal: Goal, position: Position, settings: Settings) {
+// A move met resistance, after this many others in a row had.
+pub data Resistance { earlier: Setbacks }
+
+// Sets the power for the next tick. If the move meets resistance, that's 0.
+pub fn Servo.follow(edit self, goal: Goal, position: Position, settings: Settings) -> Resistance? {
+  if edit @phase is :gliding(move) { move.glide.observe(position, @power) }
+  if @is_resisted(position) { return @give_way(position) }
+
   @update_phase(goal, position, settings.tolerance)
-  force = match edit @phase {
-    :resting(_) => {
-      @power = 0
-      return
-    }
-    :pushing(push) => push.rise(@power)
-    :gliding(move) => move.glide.steer(goal, settings.top_speed)
+  @power = match edit @phase {
+    :resting(_) => 0
+    :pushing(push) => soften(@power, push.rise(@power))
+    :gliding(move) => soften(@power, move.glide.steer(goal, settings.top_speed))
   }
 
-  @power = soften(@power, force.to_int_clamped(-max_power, max_power))
+  none
+}
+
+fn Servo.is_resisted(self, position: Position) -> Bool {
+  match @phase {
+    :resting(_) => false
+    :pushing(push) => push.is_resisted(position, @friction)
+    :gliding(move) => move.glide.is_resisted(friction_limit(move.sticking))
+  }
+}
+
+fn Servo.give_way(edit self, position: Position) -> Resistance {
+  // Resistance that's still there may be dirt and not a hand, so the friction is learned afresh.
+  if @setbacks > 0 { @friction = none }
+  @rest(position)
+  Resistance { earlier: replace(edit @setbacks, min(@setbacks + 1, max_setbacks)) }
 }
 
 fn Servo.update_phase(edit self, goal: Goal, position: Position, tolerance: Tolerance) {
@@ -69,10 +91,10 @@ fn Servo.update_phase(edit self, goal: Goal, position: Position, tolerance: Tole
       @phase = :gliding(Move { glide, sticking: found.sticking })
     }
     :gliding(move) => {
-      move.glide.observe(position, @power)
       if move.glide.is_over(goal) {
         measured = Friction { sticking: move.sticking, sliding: move.glide.sliding_friction }
         @friction = learn(@friction, measured)
+        @setbacks = 0
         @phase = :resting(Rest {})
       }
     }
@@ -89,6 +111,7 @@ fn way_to_move(position: Position, goal: Goal, tolerance: Tolerance) -> Directio
 }
 
 // Power can fall away at once, but only builds gradually.
-fn soften(before: Power, wanted: Power) -> Power {
+fn soften(before: Power, force: F64) -> Power {
+  wanted = force.to_int_clamped(-max_power, max_power)
   wanted.clamp(min(before, 0) - max_power_rise, max(before, 0) + max_power_rise)
 }

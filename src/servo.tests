@@ -11,7 +11,8 @@ fn Rig.new(seed: Int) -> Rig {
 // Returns the power in each tick.
 fn Rig.seek(edit self, target: Position, ticks: Size) -> List<Int> {
   List.filled_by(ticks, _ => {
-    @servo.follow(Goal { now: target, ahead: target }, @slider.read().position, Settings {})
+    goal = Goal { now: target, ahead: target }
+    expect @servo.follow(goal, @slider.read().position, Settings {}) is none
     @slider.advance(@servo.power)
     @servo.power
   })
@@ -69,9 +70,9 @@ test "a sticky slider starts much sooner once it's been learned" {
 }
 
 test soften {
-  0, 500     => 40
-  300, 500   => 340
-  300, 100   => 100
-  300, -500  => -40
-  -300, -500 => -340
+  0, 500       => 40
+  300, 500     => 340
+  300, 100     => 100
+  300, -500    => -40
+  -300, -500.0 => -340
 }

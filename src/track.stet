@@ -24,6 +24,7 @@ pub type Track {
   current: Size = 0,  // The targets that begin the lines that the goal's two times are on.
   ahead: Size = 0,
 }
+  claim max(@current, @ahead) < max(@targets.size, 1)
 
 pub fn Track.new() -> Track { Track {} }
 
@@ -61,6 +62,9 @@ pub fn Track.goal(edit self, now: Tick) -> Goal? {
 }
 
 fn position_at(targets: [Target], edit cursor: Size, time: Int) -> Position {
+  require cursor < targets.size
+  claim cursor < targets.size
+
   while cursor + 1 < targets.size and targets[cursor + 1].time <= time { cursor += 1 }
 
   from = targets[cursor]

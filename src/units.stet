@@ -7,6 +7,9 @@ pub const max_power = 1000
 // How far a position reading may be from the truth, apart from a lone spike.
 pub const position_noise = 4
 
+// Two readings of a slider that hasn't moved can differ by this much.
+pub const jitter = 2 * position_noise
+
 pub type SliderIndex = Int where 0 <= it < slider_count
 
 // A count of 1 ms ticks. The range is nearly 9,000 years, and lets a time multiply a distance.

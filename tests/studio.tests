@@ -2,6 +2,7 @@
 // happened on the desk and not what the driver believes.
 
 import faders { Driver, Position, Settings, SliderIndex, Target }
+import random
 import /simulation { Desk, Finger }
 
 pub data Studio {
@@ -18,6 +19,19 @@ pub fn Studio.new(seed: Int, settings: Settings = Settings {}) -> Studio {
 
 pub fn Studio.send(edit self, slider: SliderIndex, position: Position, after: Int = 1) {
   @driver.add_target(slider, Target { time: @driver.now + after, position })
+}
+
+// Sends every slider jumps, fades, flutters and pauses, right up to both end stops.
+pub fn Studio.send_wild_mix(edit self, edit rng: random.Rng, ticks: Int) {
+  for slider in 0..16 {
+    var after = 1, position = 1000
+    while after < ticks {
+      @send(slider, position, after)
+      reach = [0, 0, 30, 300, 4000][rng.below(5)]
+      position = (position + rng.below(2 * reach + 1) - reach).clamp(0, 4095)
+      after += 1 + rng.below([1, 30, 200, 800][rng.below(4)])
+    }
+  }
 }
 
 pub fn Studio.distance(self, slider: SliderIndex, position: Int) -> F64 {

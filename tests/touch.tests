@@ -19,10 +19,11 @@ test "a slider goes back to the mix when it's let go" (seed: Int) {
   studio.send(0, 1000)
   studio.grab(0)
   studio.drag(0, 1500, 300)
+  studio.run(50)
   expect studio.distance(0, 1000) > 1400.0
 
   studio.let_go(0)
-  studio.run(1100)
+  studio.run(500)
   expect not studio.driver.is_held(0)
   expect studio.distance(0, 1000) <= 12.0
 }

@@ -1,0 +1,103 @@
+import faders { Settings, Speed }
+import random
+import /simulation { Mechanics }
+import ./studio { Studio }
+
+// Slider 0 has been learned, and is resting at 500.
+fn learned_studio(seed: Int) -> Studio {
+  var studio = Studio(seed)
+  studio.send(0, 500)
+  studio.run(500)
+  studio
+}
+
+test "a gloved hand that stops, reverses or hurries a glide cuts its power within 40 ms" (
+  seed: Int,
+) {
+  var studio = learned_studio(seed)
+  studio.send(0, 3500, after: 1000)
+  studio.run(300)
+
+  studio.grab(0, is_gloved: true)
+  hand_speed = each(0, -5, 15)
+  studio.drag(0, hand_speed * 40, 40)
+  powered = studio.powered_ticks[0]
+
+  // A slider that's hurried past its aim just lands, and the hand shows once it can't be coasting.
+  studio.drag(0, hand_speed * 80, 80)
+  expect studio.driver.is_held(0) and studio.powered_ticks[0] == powered
+}
+
+test "a gloved hand that holds a resting slider stops the push, and teaches nothing" (seed: Int) {
+  var studio = learned_studio(seed)
+  learned = studio.driver.learned_friction(0)
+  studio.grab(0, is_gloved: true, stiffness: each(12.0, 100.0))
+  studio.send(0, 3000)
+  studio.run(130)
+  expect studio.driver.is_held(0) and studio.powers[0] == 0
+  expect studio.driver.learned_friction(0) == learned
+
+  studio.let_go(0)
+  studio.run(1100)
+  expect studio.distance(0, 3000) <= 12.0
+}
+
+test "a gloved hand moves a resting slider with no fight" (seed: Int) {
+  var studio = Studio(seed)
+  studio.send(0, 1000)
+  studio.run(100)
+  studio.grab(0, is_gloved: true)
+  studio.drag(0, each(-100, 2000), 1000)
+  expect studio.driver.is_held(0) and studio.powered_ticks[0] == 0
+}
+
+test "a gloved hand that stays is tried less and less often" {
+  var studio = learned_studio(1), waits = List<Int>()
+  studio.grab(0, is_gloved: true)
+  studio.send(0, 3000)
+  for _ in 0..5 {
+    while not studio.driver.is_held(0) { studio.run(1) }
+    start = studio.driver.now
+    while studio.driver.is_held(0) { studio.run(1) }
+    waits.push(studio.driver.now - start)
+  }
+
+  expect waits == [500, 1000, 2000, 4000, 4000]
+}
+
+test "a slider that gets dirty, or is cleaned, is learned again" {
+  clean = Mechanics { sticking: 120.0, sliding: 100.0 }
+  dirty = Mechanics { sticking: 450.0, sliding: 300.0 }
+  var studio = Studio(1)
+  for mechanics in [clean, dirty, clean] {
+    studio.desk.sliders[0].mechanics = mechanics
+    for move in 0..10 {
+      target = if move % 2 == 0 { 3000 } else { 500 }
+      studio.send(0, target)
+      studio.run(if move == 0 { 2500 } else { 600 })
+      expect studio.distance(0, target) <= 12.0
+    }
+
+    expect studio.driver.learned_friction(0) is some(learned)
+      and learned.sticking.is_near(mechanics.sticking, 40.0)
+  }
+}
+
+test "no mix is mistaken for a hand" (seed: Int, top_speed: Speed) {
+  var studio = Studio(seed, Settings { top_speed }), rng = random.new(seed)
+  studio.send_wild_mix(edit rng, 2500)
+  for _ in 0..3000 {
+    studio.run(1)
+    for slider in 0..16 { expect not studio.driver.is_held(slider) }
+  }
+}
+
+test "a loose slider that coasts on after the mix has turned isn't mistaken for a held one" {
+  var studio = Studio(1, Settings { top_speed: 16 })
+  studio.desk.sliders[0].mechanics = Mechanics { sticking: 120.0, sliding: 100.0, inertia: 350.0 }
+  studio.send(0, 4095)
+  studio.send(0, 4095, after: 200)
+  studio.send(0, 0, after: 201)
+  studio.run(600)
+  expect not studio.driver.is_held(0) and studio.distance(0, 0) <= 12.0
+}
