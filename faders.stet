@@ -7,6 +7,7 @@ must only panic explicitly
 import arrays
 import ./src/channel { Channel }
 import ./src/friction
+import ./src/recorder
 import ./src/settings
 import ./src/track
 import ./src/units
@@ -14,7 +15,9 @@ import ./src/units
 pub const slider_count = units.slider_count
 pub const max_position = units.max_position
 
+pub type EditKind = recorder.EditKind
 pub type Friction = friction.Friction
+pub type HandEdit = recorder.HandEdit
 pub type OutOfOrder = track.OutOfOrder
 pub type Position = units.Position
 pub type Power = units.Power

@@ -1,15 +1,17 @@
 // All that the driver does for one slider.
 
 import ./hand { Hand }
+import ./recorder { HandEdit, Point, Recorder }
 import ./sensors { PositionFilter }
 import ./servo { Servo }
 import ./settings { Settings }
-import ./track { Track }
+import ./track { Goal, Track }
 import ./units { Position, Power, Reading, Tick }
 
 // What comes of one tick, for one slider.
 pub data Response {
   power: Power = 0,  // For the motor, until the next tick.
+  hand_edit: HandEdit? = none,
 }
 
 pub type Channel {
@@ -18,17 +20,37 @@ pub type Channel {
   pub readonly position: Position? = none,
   pub readonly hand: Hand = Hand(),
   pub readonly servo: Servo = Servo(),
+  recorder: Recorder = Recorder(),
 }
 
 pub fn Channel.new() -> Channel { Channel {} }
 
 pub fn Channel.tick(edit self, now: Tick, reading: Reading, settings: Settings) -> Response {
+  require now > 0
+
   goal = @track.goal(now)
+  previous = @position
   @position = @filter.add(reading.position)
   @hand.sense_touch(reading.capacitance, @position else reading.position, settings)
   position = @position else return Response {}
 
-  _ = @hand.sense_movement(position, @servo.power)
+  moved_from = @hand.sense_movement(position, @servo.power)
+  gesture_from = if @recorder.is_recording() { previous } else { moved_from }
+  if gesture_from is some(from) {
+    @servo.rest(position)
+    before = Point { time: now - 1, position: from }
+    Response { hand_edit: @record(before, Point { time: now, position }) }
+  } else {
+    @drive(goal, position, settings)
+    Response { power: @servo.power }
+  }
+}
+
+fn Channel.record(edit self, before: Point, point: Point) -> HandEdit? {
+  if @hand.has_slider() { @recorder.record(before, point) } else { @recorder.finish(before) }
+}
+
+fn Channel.drive(edit self, goal: Goal?, position: Position, settings: Settings) {
   if goal is some(wanted) and not @hand.has_slider() {
     if @servo.follow(wanted, position, settings) is some(resistance) {
       @hand.yield_to_resistance(resistance.earlier)
@@ -36,6 +58,4 @@ pub fn Channel.tick(edit self, now: Tick, reading: Reading, settings: Settings) 
   } else {
     @servo.rest(position)
   }
-
-  Response { power: @servo.power }
 }

@@ -1,7 +1,7 @@
 // The driver on a simulated desk. Every tick is checked against the rules, using what really
 // happened on the desk and not what the driver believes.
 
-import faders { Driver, Position, Settings, SliderIndex, Target }
+import faders { Driver, HandEdit, Position, Settings, SliderIndex, Target }
 import random
 import /simulation { Desk, Finger }
 
@@ -10,6 +10,10 @@ pub data Studio {
   desk: Desk,
   powers: [Int; 16] = [0; 16],
   powered_ticks: [Int; 16] = [0; 16],
+  edits: List<List<HandEdit>> = List.filled(16, List<HandEdit>()),
+
+  // Whether a finger has exerted any force on each slider since its motor last ran.
+  was_pushed: [Bool; 16] = [false; 16],
 }
 
 // Every slider starts at 1000.
@@ -69,8 +73,25 @@ pub fn Studio.tick(edit self, readings: [faders.Reading; 16]) {
     before = @powers[index]
     expect response.power.abs() <= 40 + if before * response.power > 0 { before.abs() } else { 0 }
 
+    if response.hand_edit is some(next) {
+      expect @was_pushed[index] and response.power == 0
+      expect_to_follow(@edits[index], next)
+      @edits[index].push(next)
+    }
+
+    is_pushed = slider.finger is some(finger) and finger.stiffness > 0.0
+    @was_pushed[index] = is_pushed or (@was_pushed[index] and response.power == 0)
     slider.advance(response.power)
     @powers[index] = response.power
     if response.power != 0 { @powered_ticks[index] += 1 }
+  }
+}
+
+fn expect_to_follow(earlier: [HandEdit], next: HandEdit) {
+  if earlier.last() is some(latest) {
+    expect next.time > latest.time
+    expect (next.kind == :start) == (latest.kind == :end)
+  } else {
+    expect next.kind == :start
   }
 }
