@@ -1,7 +1,7 @@
 // What's been learned of a slider's friction, and the rising push that measures it.
 
 import ./glide { Direction }
-import ./units { Position, Power, position_noise }
+import ./units { Position, Power, jitter, position_noise }
 
 // Nothing is known of a new slider, so its push starts low enough for the loosest one.
 const first_push = 60.0
@@ -70,7 +70,7 @@ pub fn Push.breakaway(self, position: Position, known: Friction?) -> Friction? {
 // it.
 pub fn Push.is_resisted(self, position: Position, known: Friction?) -> Bool {
   limit = known.map(friction => min(friction_limit(friction.sticking), max_push)) else max_push
-  @progress(position) < -notice_distance or @effort > limit
+  @progress(position) < -F64(jitter) or @effort > limit
 }
 
 fn Push.progress(self, position: Position) -> F64 { (F64(position) - @origin) * @direction.sign }

@@ -5,6 +5,12 @@ test "noise isn't taken for a breakaway, even if the origin is off as well" {
   expect push.breakaway(1006, none) is not none
 }
 
+test "noise isn't taken for a hand that pushes back" {
+  push = Push(2999.8, :down, none)
+  expect not push.is_resisted(3006, none)
+  expect push.is_resisted(3009, none)
+}
+
 test "a push starts just under what's been learned" {
   var push = Push(1000.0, :down, Friction { sticking: 400.0, sliding: 300.0 })
   expect push.rise(0) == -340.0
