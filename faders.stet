@@ -8,6 +8,7 @@ import arrays
 import ./src/channel { Channel }
 import ./src/friction
 import ./src/recorder
+import ./src/rules { obeys_touch, records_only_hands, stays_at_rest }
 import ./src/settings
 import ./src/track
 import ./src/units
@@ -35,6 +36,7 @@ pub type Driver {
   pub readonly now: Tick = 0,  // How many ticks there have been.
   channels: [Channel; slider_count],
 }
+  claim every method { @now >= old @now }
 
 pub fn Driver.new(chosen: Settings = Settings {}) -> Driver {
   Driver { settings: chosen, channels: arrays.filled_by(_ => Channel()) }
@@ -50,6 +52,20 @@ pub fn Driver.clear_targets(edit self, slider: SliderIndex) { @channels[slider].
 
 // Services every slider. Apply each response's power to its motor at once.
 pub fn Driver.tick(edit self, readings: [Reading; slider_count]) -> [Response; slider_count] {
+  claim every slider in 0..slider_count {
+    spec before = (old @channels)[slider]
+    spec after = @channels[slider]
+    obeys_touch(after, result[slider], readings[slider].capacitance >= @settings.touch_capacitance)
+      and records_only_hands(before, after, result[slider])
+      and stays_at_rest(before, after, result[slider], @settings.tolerance)
+  }
+
+  // Each tick has its own time for edits, so a slider's edits have strictly increasing times.
+  claim @now == old @now + 1
+  claim every response in result {
+    if response.hand_edit is some(made) { made.time == old @now }
+  }
+
   claim never allocates
   claim never frees
   claim terminates
@@ -65,6 +81,9 @@ pub fn Driver.tick(edit self, readings: [Reading; slider_count]) -> [Response; s
 
 // Where a slider is, with spikes filtered out. This is none until the third tick.
 pub fn Driver.position(self, slider: SliderIndex) -> Position? { @channels[slider].position }
+
+// Where the mix had a slider in the latest tick, or none if it had no targets.
+pub fn Driver.mix_position(self, slider: SliderIndex) -> Position? { @channels[slider].target }
 
 // Whether a hand has the slider, so that its motor is off whatever the mix says.
 pub fn Driver.is_held(self, slider: SliderIndex) -> Bool { @channels[slider].hand.has_slider() }

@@ -2,6 +2,7 @@
 
 import ./hand { Hand }
 import ./recorder { HandEdit, Point, Recorder }
+import ./rules { obeys_touch, records_only_hands, stays_at_rest }
 import ./sensors { PositionFilter }
 import ./servo { Servo }
 import ./settings { Settings }
@@ -18,24 +19,36 @@ pub type Channel {
   pub track: Track = Track(),
   filter: PositionFilter = PositionFilter(),
   pub readonly position: Position? = none,
+  pub readonly target: Position? = none,
   pub readonly hand: Hand = Hand(),
   pub readonly servo: Servo = Servo(),
   recorder: Recorder = Recorder(),
 }
+  claim if @recorder.is_recording() { @servo.power == 0 and @hand.coast_left == 0 }
 
 pub fn Channel.new() -> Channel { Channel {} }
 
 pub fn Channel.tick(edit self, now: Tick, reading: Reading, settings: Settings) -> Response {
   require now > 0
+  claim obeys_touch(self, result, reading.capacitance >= settings.touch_capacitance)
+  claim records_only_hands(old self, self, result)
+  claim stays_at_rest(old self, self, result, settings.tolerance)
+  claim if result.hand_edit is some(made) { made.time == now - 1 }
 
   goal = @track.goal(now)
+  @target = goal?.now
   previous = @position
   @position = @filter.add(reading.position)
   @hand.sense_touch(reading.capacitance, @position else reading.position, settings)
   position = @position else return Response {}
 
   moved_from = @hand.sense_movement(position, @servo.power)
-  gesture_from = if @recorder.is_recording() { previous } else { moved_from }
+  gesture_from = if @recorder.is_recording() {
+    previous else panic("a gesture has an earlier position")
+  } else {
+    moved_from
+  }
+
   if gesture_from is some(from) {
     @servo.rest(position)
     before = Point { time: now - 1, position: from }
@@ -47,10 +60,14 @@ pub fn Channel.tick(edit self, now: Tick, reading: Reading, settings: Settings) 
 }
 
 fn Channel.record(edit self, before: Point, point: Point) -> HandEdit? {
+  proved require @servo.power == 0 and @hand.coast_left == 0
+
   if @hand.has_slider() { @recorder.record(before, point) } else { @recorder.finish(before) }
 }
 
 fn Channel.drive(edit self, goal: Goal?, position: Position, settings: Settings) {
+  proved require not @recorder.is_recording()
+
   if goal is some(wanted) and not @hand.has_slider() {
     if @servo.follow(wanted, position, settings) is some(resistance) {
       @hand.yield_to_resistance(resistance.earlier)

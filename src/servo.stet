@@ -33,11 +33,12 @@ pub type Servo {
   pub readonly power: Power = 0,
   pub readonly friction: Friction? = none,
 }
+  claim if @phase is :resting(_) { @power == 0 }
 
 pub fn Servo.new() -> Servo { Servo {} }
 
 // Whether the motor is off, with no move under way.
-pub fn Servo.is_idle(self) -> Bool { @phase is :resting(_) }
+pub fn Servo.is_resting(self) -> Bool { @phase is :resting(_) }
 
 // Spends a tick with the motor off. Nothing is learned from a move that this cuts short.
 pub fn Servo.rest(edit self, position: Position) {
@@ -95,7 +96,7 @@ fn Servo.update_phase(edit self, goal: Goal, position: Position, tolerance: Tole
         measured = Friction { sticking: move.sticking, sliding: move.glide.sliding_friction }
         @friction = learn(@friction, measured)
         @setbacks = 0
-        @phase = :resting(Rest {})
+        @rest(position)
       }
     }
   }
