@@ -1,6 +1,8 @@
 // What's been learned of a slider's friction, and the rising push that measures it.
 
 import ./glide { Direction }
+import ./settings { Tolerance }
+import ./track { Goal }
 import ./units { Position, Power, jitter, position_noise }
 
 // Nothing is known of a new slider, so its push starts low enough for the loosest one.
@@ -71,6 +73,11 @@ pub fn Push.breakaway(self, position: Position, known: Friction?) -> Friction? {
 pub fn Push.is_resisted(self, position: Position, known: Friction?) -> Bool {
   limit = known.map(friction => min(friction_limit(friction.sticking), max_push)) else max_push
   @progress(position) < -F64(jitter) or @effort > limit
+}
+
+// Whether the mix is still out of tolerance, on the side that's being pushed toward.
+pub fn Push.is_needed(self, goal: Goal, tolerance: Tolerance) -> Bool {
+  min(@progress(goal.now), @progress(goal.ahead)) > F64(tolerance)
 }
 
 fn Push.progress(self, position: Position) -> F64 { (F64(position) - @origin) * @direction.sign }

@@ -90,6 +90,8 @@ fn Servo.update_phase(edit self, goal: Goal, position: Position, tolerance: Tole
     :pushing(push) => if push.breakaway(position, @friction) is some(found) {
       glide = Glide(position, push.direction, notice_speed, found.sliding)
       @phase = :gliding(Move { glide, sticking: found.sticking })
+    } else if not push.is_needed(goal, tolerance) {
+      @rest(position)
     }
     :gliding(move) => {
       if move.glide.is_over(goal) {

@@ -81,3 +81,15 @@ test "clearing its targets stops a slider partway, and lets a mix start from any
   studio.run(700)
   expect studio.distance(0, 500) <= 12.0
 }
+
+test "a push is dropped if the mix comes back before the slider has moved" {
+  var studio = Studio(1)
+  studio.run(100)
+  studio.send(0, 3000)
+  studio.run(10)
+  expect studio.powers[0] > 0
+
+  studio.send(0, 1005)
+  studio.run(300)
+  expect studio.powered_ticks[0] == 10 and studio.distance(0, 1000) == 0.0
+}

@@ -11,6 +11,7 @@ pub data Studio {
   powers: [Int; 16] = [0; 16],
   powered_ticks: [Int; 16] = [0; 16],
   edits: List<List<HandEdit>> = List.filled(16, List<HandEdit>()),
+  resting_ticks: [Int; 16] = [0; 16],  // How long each slider has been still and unpowered.
 
   // Whether a finger has exerted any force on each slider since its motor last ran.
   was_pushed: [Bool; 16] = [false; 16],
@@ -70,6 +71,11 @@ pub fn Studio.tick(edit self, readings: [faders.Reading; 16]) {
     edit slider = @desk.sliders[index]
     if slider.finger is some(finger) and not finger.is_gloved { expect response.power == 0 }
 
+    if @resting_ticks[index] >= 3 and @driver.mix_position(index) is some(wanted) {
+      is_within = slider.position.is_near(F64(wanted), F64(@driver.settings.tolerance))
+      if is_within { expect response.power == 0 }
+    }
+
     before = @powers[index]
     expect response.power.abs() <= 40 + if before * response.power > 0 { before.abs() } else { 0 }
 
@@ -82,6 +88,8 @@ pub fn Studio.tick(edit self, readings: [faders.Reading; 16]) {
     is_pushed = slider.finger is some(finger) and finger.stiffness > 0.0
     @was_pushed[index] = is_pushed or (@was_pushed[index] and response.power == 0)
     slider.advance(response.power)
+    is_resting = response.power == 0 and slider.speed == 0.0
+    @resting_ticks[index] = if is_resting { @resting_ticks[index] + 1 } else { 0 }
     @powers[index] = response.power
     if response.power != 0 { @powered_ticks[index] += 1 }
   }
