@@ -1,7 +1,9 @@
 # Notes
 
 ## Open questions
-- SPEC.md gives no hardware. This assumes a 1 ms tick, a 12-bit position over 100 mm with up to 4 counts of noise, and a motor that takes a signed power in thousandths.
+- SPEC.md gives no hardware. This assumes a 1 ms tick, a 12-bit position over 100 mm with up to 4 counts of noise, and a motor that takes a signed power in thousandths. Real sliders would need the constants in src/glide.stet, src/friction.stet and src/hand.stet checked.
+- Should holding a slider still against the mix count as an edit? Here it doesn't, since it was the motor that put the slider there. A host that wants it can watch `is_held`.
+- Should a slider go back to the mix when the hand leaves? Here it does. For latch mode, a host calls `clear_targets` when a gesture starts.
 
 ## Rules that must always hold
 1. A slider that I'm known to be touching gets no motor power.
@@ -11,3 +13,12 @@
 5. The sliders follow the mix, and glide there without a jolt.
 6. My edits, played back, retrace what my hand did.
 7. All sixteen sliders are serviced in every tick, well before the next.
+
+## Other rules
+- Rule 2 comes before rule 6. Nothing is recorded for 64 ms after the motor stops or the driver starts, so a nudge that's over within that time makes no edit.
+- A movement of 8 counts or fewer may be noise, and doesn't start a gesture.
+- A slider wakes when it reads more than 4 counts outside its tolerance, so it may rest up to 8 outside it. It doesn't wake if the mix will reach it within 32 ms.
+- A fade that's slower than about 10 mm a second is followed in steps of about half a millimeter.
+- A hand keeps a slider for 50 ms after a touch, or for 500 ms after any movement or resistance with no touch. Each resisted move in a row doubles that, up to 4 s.
+- Friction is learned only from moves that finish. After two resisted moves in a row it's forgotten, in case the slider has got dirty.
+- A slider that doesn't come loose under 65% power counts as held.

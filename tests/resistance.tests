@@ -101,3 +101,19 @@ test "a loose slider that coasts on after the mix has turned isn't mistaken for 
   studio.run(600)
   expect not studio.driver.is_held(0) and studio.distance(0, 0) <= 12.0
 }
+
+test "lone spikes during a glide aren't mistaken for a hand" (seed: Int) {
+  var studio = Studio(seed)
+  studio.send(0, 4000)
+  for now in 0..700 {
+    var readings = studio.desk.read()
+    if now % 37 == 0 {
+      readings[0].position = if now % 2 == 0 { 0 } else { 4095 }
+    }
+
+    studio.tick(readings)
+    expect not studio.driver.is_held(0)
+  }
+
+  expect studio.distance(0, 4000) <= 12.0
+}
