@@ -4,7 +4,6 @@ pub module
 
 must only panic explicitly
 
-import arrays
 import ./src/channel { Channel }
 import ./src/friction
 import ./src/recorder
@@ -39,7 +38,7 @@ pub type Driver {
   claim every method { @now >= old @now }
 
 pub fn Driver.new(chosen: Settings = Settings {}) -> Driver {
-  Driver { settings: chosen, channels: arrays.filled_by(_ => Channel()) }
+  Driver { settings: chosen, channels: [Channel(); slider_count] }
 }
 
 // Adds a target to the end of a slider's mix. This may allocate.

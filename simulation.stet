@@ -3,7 +3,6 @@
 
 pub module
 
-import arrays
 import random
 import ./faders { Position, Power, Reading }
 import ./src/units { max_position, position_noise, slider_count }
@@ -106,12 +105,16 @@ pub data Desk { sliders: [Slider; slider_count] }
 
 // Sixteen sliders at one position, each with mechanics of its own.
 pub fn Desk.new(seed: Int, position: Position = 0) -> Desk {
-  var rng = random.new(seed)
-  Desk {
-    sliders: arrays.filled_by(_ => Slider(position, Mechanics.draw(edit rng), rng.below(1 << 60))),
+  var rng = random.new(seed), sliders = [Slider(position); slider_count]
+  for edit slider in sliders {
+    slider = Slider(position, Mechanics.draw(edit rng), rng.below(1 << 60))
   }
+
+  Desk { sliders }
 }
 
 pub fn Desk.read(edit self) -> [Reading; slider_count] {
-  arrays.filled_by(index => @sliders[index].read())
+  var readings = [Reading { position: 0, capacitance: 0 }; slider_count]
+  for index in 0..slider_count { readings[index] = @sliders[index].read() }
+  readings
 }
