@@ -15,7 +15,7 @@
 7. All sixteen sliders are serviced in every tick, well before the next.
 
 ## Other rules
-- Rule 2 comes before rule 6. Nothing is recorded for 64 ms after the motor stops or the driver starts, so a nudge that's over within that time makes no edit.
+- Rule 2 comes before rule 6. Nothing is recorded for 64 ms after the motor stops or the driver starts, so a nudge that's over within that time makes no edit. The wait goes on, 32 ms at a time, while the slider is still slowing down, even if it's a hand that's slowing it.
 - A movement of 8 counts or fewer may be noise, and doesn't start a gesture.
 - A slider wakes when it reads more than 4 counts outside its tolerance, so it may rest up to 8 outside it. It doesn't wake if the mix will reach it within 32 ms.
 - A fade that's slower than about 10 mm a second is followed in steps of about half a millimeter.

@@ -24,7 +24,7 @@ pub type Channel {
   pub readonly servo: Servo = Servo(),
   recorder: Recorder = Recorder(),
 }
-  claim if @recorder.is_recording() { @servo.power == 0 and @hand.coast_left == 0 }
+  claim if @recorder.is_recording() { @servo.power == 0 and @hand.coast.is_over }
 
 pub fn Channel.new() -> Channel { Channel {} }
 
@@ -60,7 +60,7 @@ pub fn Channel.tick(edit self, now: Tick, reading: Reading, settings: Settings) 
 }
 
 fn Channel.record(edit self, before: Point, point: Point) -> HandEdit? {
-  proved require @servo.power == 0 and @hand.coast_left == 0
+  proved require @servo.power == 0 and @hand.coast.is_over
 
   if @hand.has_slider() { @recorder.record(before, point) } else { @recorder.finish(before) }
 }

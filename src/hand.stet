@@ -1,5 +1,6 @@
 // Decides whether a hand has a slider, and which of the slider's movements are the hand's.
 
+import ./coast { Coast }
 import ./settings { Settings }
 import ./units { Position, Power, jitter }
 
@@ -9,20 +10,14 @@ const touch_hold_ticks = 50
 // Nothing shows when a gloved hand leaves, so it keeps the slider this long after its last sign.
 const unseen_hold_ticks = 500
 
-// The loosest slider coasts for about 45 ticks from the top speed. Until this many have passed
-// with no power, any movement may be the motor's.
-pub const coast_ticks = 64
-
 // How many moves in a row have met resistance. More than this many are treated alike.
 pub const max_setbacks = 3
 pub type Setbacks = Int where 0 <= it <= max_setbacks
 
-type CoastTicks = Int where 0 <= it <= coast_ticks
-
 pub type Hand {
   pub readonly is_touching: Bool = false,
   hold_left: Size = 0,
-  pub readonly coast_left: CoastTicks = coast_ticks,
+  pub readonly coast: Coast = Coast(),
   pub readonly anchor: Position = 0,  // Where the motor or the hand last left the slider.
 }
 
@@ -50,8 +45,9 @@ pub fn Hand.sense_touch(edit self, capacitance: u16, position: Position, setting
 // Takes in where the slider is after a tick at this power. If a hand has moved it, this returns
 // where from.
 pub fn Hand.sense_movement(edit self, position: Position, power: Power) -> Position? {
-  if power != 0 or @coast_left > 0 {
-    @coast_left = if power != 0 { coast_ticks } else { @coast_left - 1 }
+  if power != 0 { @coast = Coast() }
+  if not @coast.is_over {
+    @coast.observe(position)
     @anchor = position
   }
 

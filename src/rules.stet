@@ -1,7 +1,6 @@
 // The rules that each tick is proved to keep, for one slider. None of this runs.
 
 import ./channel { Channel, Response }
-import ./hand { coast_ticks }
 
 // A slider known to be touched, by its sensor or in any other way, gets no motor power.
 pub spec fn obeys_touch(after: Channel, response: Response, is_sensed: Bool) -> Bool {
@@ -25,9 +24,13 @@ pub spec fn records_only_hands(before: Channel, after: Channel, response: Respon
     and (made.kind != :start or has_moved)
 }
 
-// How long the motor has been off, counted only until the slider can't be coasting.
+// The motor has been off for at least this long, which `is_counted` above makes sure of.
 spec fn unpowered_ticks(channel: Channel) -> Int {
-  if channel.servo.power != 0 { 0 } else { 1 + coast_ticks - channel.hand.coast_left }
+  coast = channel.hand.coast
+  if channel.servo.power != 0 { return 0 }
+  if coast.is_over { return 65 }
+  if coast.newer is none { return 0 }
+  (if coast.older is none { 32 } else { 64 }) - coast.ticks_to_skip
 }
 
 // A slider resting within tolerance stays unpowered, though it may read up to 4 counts outside it.
