@@ -3,18 +3,10 @@ import random
 import /simulation { Mechanics }
 import ./studio { Studio }
 
-// Slider 0 has been learned, and is resting at 500.
-fn learned_studio(seed: Int) -> Studio {
-  var studio = Studio(seed)
-  studio.send(0, 500)
-  studio.run(500)
-  studio
-}
-
 test "a gloved hand that stops, reverses or hurries a glide cuts its power within 40 ms" (
   seed: Int,
 ) {
-  var studio = learned_studio(seed)
+  var studio = Studio.learned(seed)
   studio.send(0, 3500, after: 1000)
   studio.run(300)
 
@@ -29,7 +21,7 @@ test "a gloved hand that stops, reverses or hurries a glide cuts its power withi
 }
 
 test "a gloved hand that holds a resting slider stops the push, and teaches nothing" (seed: Int) {
-  var studio = learned_studio(seed)
+  var studio = Studio.learned(seed)
   learned = studio.driver.learned_friction(0)
   studio.grab(0, is_gloved: true, stiffness: each(12.0, 100.0))
   studio.send(0, 3000)
@@ -52,7 +44,7 @@ test "a gloved hand moves a resting slider with no fight" (seed: Int) {
 }
 
 test "a gloved hand that stays is tried less and less often" {
-  var studio = learned_studio(1), waits = List<Int>()
+  var studio = Studio.learned(1), waits = List<Int>()
   studio.grab(0, is_gloved: true)
   studio.send(0, 3000)
   for _ in 0..5 {

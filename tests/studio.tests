@@ -10,6 +10,7 @@ pub data Studio {
   desk: Desk,
   powers: [Int; 16] = [0; 16],
   powered_ticks: [Int; 16] = [0; 16],
+  starts: [Int; 16] = [0; 16],  // How many times each motor has been switched on.
   edits: List<List<HandEdit>> = List.filled(16, List<HandEdit>()),
   resting_ticks: [Int; 16] = [0; 16],  // How long each slider has been still and unpowered.
 
@@ -22,8 +23,20 @@ pub fn Studio.new(seed: Int, settings: Settings = Settings {}) -> Studio {
   Studio { driver: Driver(settings), desk: Desk(seed, 1000) }
 }
 
+// Every slider has been learned, and is resting at 500.
+pub fn Studio.learned(seed: Int) -> Studio {
+  var studio = Studio(seed)
+  studio.send_all(500)
+  studio.run(500)
+  studio
+}
+
 pub fn Studio.send(edit self, slider: SliderIndex, position: Position, after: Int = 1) {
   @driver.add_target(slider, Target { time: @driver.now + after, position })
+}
+
+pub fn Studio.send_all(edit self, position: Position, after: Int = 1) {
+  for slider in 0..16 { @send(slider, position, after) }
 }
 
 // Sends every slider jumps, fades, flutters and pauses, right up to both end stops.
@@ -91,6 +104,7 @@ pub fn Studio.tick(edit self, readings: [faders.Reading; 16]) {
     is_resting = response.power == 0 and slider.speed == 0.0
     @resting_ticks[index] = if is_resting { @resting_ticks[index] + 1 } else { 0 }
     @powers[index] = response.power
+    if before == 0 and response.power != 0 { @starts[index] += 1 }
     if response.power != 0 { @powered_ticks[index] += 1 }
   }
 }
