@@ -20,5 +20,6 @@
 - A slider wakes when it reads more than 4 counts outside its tolerance, so it may rest up to 8 outside it. It doesn't wake if the mix will reach it within 32 ms.
 - A fade that's slower than about 10 mm a second is followed in steps of about half a millimeter.
 - A hand keeps a slider for 50 ms after a touch, or for 500 ms after any movement or resistance with no touch. Each resisted move in a row doubles that, up to 4 s.
+- A gloved hand that keeps still is only found by pressing on it, by up to a millimeter. So a slower fade takes longer to find it.
 - Friction is learned only from moves that finish. After two resisted moves in a row it's forgotten, in case the slider has got dirty.
 - A slider that doesn't come loose under 65% power counts as held.

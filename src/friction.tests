@@ -16,3 +16,10 @@ test "a push starts just under what's been learned" {
   expect push.rise(0) == -340.0
   expect push.rise(-340) == -344.0
 }
+
+test "a push gives up once it's well over what's been learned" {
+  learned = Friction { sticking: 200.0, sliding: 150.0 }
+  var push = Push(1000.0, :up, learned), power: Power = 0
+  while not push.is_resisted(1000, learned) { power = push.rise(power).to_int_clamped(0, 1000) }
+  expect power == 354
+}

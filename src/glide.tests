@@ -50,3 +50,8 @@ test "a glide follows a ramp within tolerance, and corrects a wrong guess at the
 
   expect (glide.sliding_friction / slider.mechanics.sliding - 1.0).abs() < 0.25
 }
+
+test "a load that friction can't explain is resistance, whether it holds back or pulls along" {
+  (load, is_resisted) = each((-81.0, true), (-80.0, false), (400.0, false), (401.0, true))
+  expect Glide(1000, :up, 1.0, load).is_resisted(400.0) == is_resisted
+}

@@ -1,6 +1,7 @@
 import faders { Settings, Speed }
 import random
 import /simulation { Mechanics }
+import ./bench { Bench }
 import ./studio { Studio }
 
 test "a gloved hand that stops, reverses or hurries a glide cuts its power within 40 ms" (
@@ -20,6 +21,34 @@ test "a gloved hand that stops, reverses or hurries a glide cuts its power withi
   expect studio.driver.is_held(0) and studio.powered_ticks[0] == powered
 }
 
+// A still hand only resists as it's pressed on, so a slower fade takes longer to find it.
+test "a still gloved hand is found before it's pushed a millimeter, however slow the fade" (
+  seed: Int,
+) {
+  (fade_ticks, allowed_ticks) = each((1000, 40), (3000, 100), (10_000, 300), (30_000, 600))
+  var studio = Studio.learned(seed), was_found = [false; 16]
+  studio.send_all(3500, after: fade_ticks)
+  studio.run(300 + seed.floor_mod(400))
+
+  for slider in 0..16 { studio.grab(slider, is_gloved: true) }
+  grabbed_at = studio.desk.sliders.map(slider => slider.position)
+  for _ in 0..allowed_ticks {
+    studio.run(1)
+    for index, slider in studio.desk.sliders {
+      expect slider.position.is_near(grabbed_at[index], 41.0)
+      if studio.driver.is_held(index) { was_found[index] = true }
+    }
+
+    if was_found == [true; 16] { break }
+  }
+
+  expect was_found == [true; 16]
+
+  // The fingertip springs back, but it was the motor that pressed it.
+  studio.run(200)
+  expect studio.edits.all(edits => edits.is_empty())
+}
+
 test "a gloved hand that holds a resting slider stops the push, and teaches nothing" (seed: Int) {
   var studio = Studio.learned(seed)
   learned = studio.driver.learned_friction(0)
@@ -32,6 +61,17 @@ test "a gloved hand that holds a resting slider stops the push, and teaches noth
   studio.let_go(0)
   studio.run(1100)
   expect studio.distance(0, 3000) <= 12.0
+}
+
+test "a slider that doesn't come loose under 65% power counts as held" {
+  var bench = Bench(), hardest = 0
+  bench.send(each(0, 2000))
+  for _ in 0..200 {
+    bench.feed(1000)
+    hardest = max(hardest, bench.power.abs())
+  }
+
+  expect bench.is_held() and hardest / 10 == 65
 }
 
 test "a gloved hand moves a resting slider with no fight" (seed: Int) {
