@@ -36,6 +36,7 @@ pub type Driver {
   channels: [Channel; slider_count],
 }
   claim every method { @now >= old @now }
+  claim every channel in @channels { not channel.is_ahead_of(@now) }
 
 pub fn Driver.new(chosen: Settings = Settings {}) -> Driver {
   Driver { settings: chosen, channels: [Channel(); slider_count] }
@@ -67,9 +68,10 @@ pub fn Driver.tick(edit self, readings: [Reading; slider_count]) -> [Response; s
 
   claim never allocates
   claim never frees
+  claim never panics except [clock_ran_out]
   claim terminates
 
-  @now = Tick.of(@now + 1) else panic("the clock has run for 9,000 years")
+  @now = Tick.of(@now + 1) else clock_ran_out()
   var responses = [Response {}; slider_count]
   for slider in 0..slider_count {
     responses[slider] = @channels[slider].tick(@now, readings[slider], @settings)
@@ -77,6 +79,8 @@ pub fn Driver.tick(edit self, readings: [Reading; slider_count]) -> [Response; s
 
   responses
 }
+
+fn clock_ran_out() -> never { panic("the clock has run for 9,000 years") }
 
 // Where a slider is, with spikes filtered out. This is none until the third tick.
 pub fn Driver.position(self, slider: SliderIndex) -> Position? { @channels[slider].position }

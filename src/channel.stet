@@ -25,11 +25,19 @@ pub type Channel {
   recorder: Recorder = Recorder(),
 }
   claim if @recorder.is_recording() { @servo.power == 0 and @hand.coast.is_over }
+  claim if @recorder.is_recording() { @position is not none }
+  claim if @position is not none { @filter.is_full() }
 
 pub fn Channel.new() -> Channel { Channel {} }
 
+// Whether it has seen a time later than this one.
+pub spec fn Channel.is_ahead_of(self, time: Int) -> Bool { @recorder.is_ahead_of(time) }
+
 pub fn Channel.tick(edit self, now: Tick, reading: Reading, settings: Settings) -> Response {
   require now > 0
+  proved require not @is_ahead_of(now - 1)
+  claim not @is_ahead_of(now)
+  claim never panics
   claim obeys_touch(self, result, reading.capacitance >= settings.touch_capacitance)
   claim records_only_hands(old self, self, result)
   claim stays_at_rest(old self, self, result, settings.tolerance)
@@ -60,7 +68,7 @@ pub fn Channel.tick(edit self, now: Tick, reading: Reading, settings: Settings) 
 }
 
 fn Channel.record(edit self, before: Point, point: Point) -> HandEdit? {
-  proved require @servo.power == 0 and @hand.coast.is_over
+  proved require @servo.power == 0 and @hand.coast.is_over and @position is not none
 
   if @hand.has_slider() { @recorder.record(before, point) } else { @recorder.finish(before) }
 }

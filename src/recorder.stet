@@ -50,6 +50,10 @@ pub fn Recorder.new() -> Recorder { Recorder {} }
 
 pub fn Recorder.is_recording(self) -> Bool { @line is not none }
 
+pub spec fn Recorder.is_ahead_of(self, time: Int) -> Bool {
+  @line is some(line) and line.from.time > time
+}
+
 // Takes in one tick of a gesture. Any edit is for the point before, since it's only the next one
 // that shows where a line has to bend.
 pub fn Recorder.record(edit self, before: Point, point: Point) -> HandEdit? {

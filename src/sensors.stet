@@ -7,6 +7,8 @@ pub type PositionFilter { older: Position? = none, newer: Position? = none }
 
 pub fn PositionFilter.new() -> PositionFilter { PositionFilter {} }
 
+pub spec fn PositionFilter.is_full(self) -> Bool { @older is not none and @newer is not none }
+
 // Returns none until it has had three readings.
 pub fn PositionFilter.add(edit self, reading: Position) -> Position? {
   (older, newer) = (@older, @newer)
