@@ -6,8 +6,9 @@ must only panic explicitly
 
 import ./src/channel { Channel }
 import ./src/friction
+import ./src/mix { is_extended, is_too_early }
 import ./src/recorder
-import ./src/rules { obeys_touch, records_only_hands, stays_at_rest }
+import ./src/rules { obeys_touch, records_only_hands, stays_at_rest, uses_inputs }
 import ./src/settings
 import ./src/track
 import ./src/units
@@ -35,27 +36,60 @@ pub type Driver {
   pub readonly now: Tick = 0,  // How many ticks there have been.
   channels: [Channel; slider_count],
 }
-  claim every method { @now >= old @now }
+  claim every method { @now >= old @now and @settings == old @settings }
   claim every channel in @channels { not channel.is_ahead_of(@now) }
 
 pub fn Driver.new(chosen: Settings = Settings {}) -> Driver {
+  claim result.settings == chosen and result.now == 0
+  claim every slider in 0..slider_count { result.targets(slider).is_empty() }
+
   Driver { settings: chosen, channels: [Channel(); slider_count] }
 }
 
 // Adds a target to the end of a slider's mix. This may allocate.
 pub fn Driver.add_target(edit self, slider: SliderIndex, target: Target) fails OutOfOrder {
+  claim fails == is_too_early((old self).targets(slider), target)
+  claim if fails { identical(self, old self) }
+  claim if succeeds {
+    is_extended((old self).targets(slider), @targets(slider), target, @now)
+  }
+
+  claim @differs_only_in_mix(old self, slider)
+
   @channels[slider].track.add(target, @now)
 }
 
 // Drops a slider's mix, so that it stays wherever it's left.
-pub fn Driver.clear_targets(edit self, slider: SliderIndex) { @channels[slider].track.clear() }
+pub fn Driver.clear_targets(edit self, slider: SliderIndex) {
+  claim @targets(slider).is_empty()
+  claim @differs_only_in_mix(old self, slider)
+
+  @channels[slider].track.clear()
+}
+
+pub spec fn Driver.targets(self, slider: SliderIndex) -> [Target] {
+  @channels[slider].track.targets
+}
+
+spec fn Driver.differs_only_in_mix(self, before: Driver, slider: SliderIndex) -> Bool {
+  @now == before.now
+    and @channels[slider].differs_only_in_mix(before.channels[slider])
+    and every other in 0..slider_count {
+      other == slider or identical(@channels[other], before.channels[other])
+    }
+}
 
 // Services every slider. Apply each response's power to its motor at once.
 pub fn Driver.tick(edit self, readings: [Reading; slider_count]) -> [Response; slider_count] {
   claim every slider in 0..slider_count {
     spec before = (old @channels)[slider]
     spec after = @channels[slider]
-    obeys_touch(after, result[slider], readings[slider].capacitance >= @settings.touch_capacitance)
+    uses_inputs(before, after, readings[slider], @now)
+      and obeys_touch(
+        after,
+        result[slider],
+        readings[slider].capacitance >= @settings.touch_capacitance,
+      )
       and records_only_hands(before, after, result[slider])
       and stays_at_rest(before, after, result[slider], @settings.tolerance)
   }

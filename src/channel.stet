@@ -2,8 +2,8 @@
 
 import ./hand { Hand }
 import ./recorder { HandEdit, Point, Recorder }
-import ./rules { obeys_touch, records_only_hands, stays_at_rest }
-import ./sensors { PositionFilter }
+import ./rules { obeys_touch, records_only_hands, stays_at_rest, uses_inputs }
+import ./sensors { PositionFilter, is_filtered }
 import ./servo { Servo }
 import ./settings { Settings }
 import ./track { Goal, Track }
@@ -17,7 +17,7 @@ pub data Response {
 
 pub type Channel {
   pub track: Track = Track(),
-  filter: PositionFilter = PositionFilter(),
+  pub readonly filter: PositionFilter = PositionFilter(),
   pub readonly position: Position? = none,
   pub readonly target: Position? = none,
   pub readonly hand: Hand = Hand(),
@@ -26,18 +26,25 @@ pub type Channel {
 }
   claim if @recorder.is_recording() { @servo.power == 0 and @hand.coast.is_over }
   claim if @recorder.is_recording() { @position is not none }
-  claim if @position is not none { @filter.is_full() }
+  claim is_filtered(@filter.readings, @position)
 
 pub fn Channel.new() -> Channel { Channel {} }
 
 // Whether it has seen a time later than this one.
-pub spec fn Channel.is_ahead_of(self, time: Int) -> Bool { @recorder.is_ahead_of(time) }
+pub spec fn Channel.is_ahead_of(self, time: Int) -> Bool {
+  @track.is_ahead_of(time) or @recorder.is_ahead_of(time)
+}
+
+pub spec fn Channel.differs_only_in_mix(self, before: Channel) -> Bool {
+  identical(self, Channel { ..before, track: @track })
+}
 
 pub fn Channel.tick(edit self, now: Tick, reading: Reading, settings: Settings) -> Response {
   require now > 0
   proved require not @is_ahead_of(now - 1)
   claim not @is_ahead_of(now)
   claim never panics
+  claim uses_inputs(old self, self, reading, now)
   claim obeys_touch(self, result, reading.capacitance >= settings.touch_capacitance)
   claim records_only_hands(old self, self, result)
   claim stays_at_rest(old self, self, result, settings.tolerance)

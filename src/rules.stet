@@ -1,6 +1,17 @@
 // The rules that each tick is proved to keep, for one slider. None of this runs.
 
 import ./channel { Channel, Response }
+import ./mix { is_on_mix }
+import ./sensors { is_filtered }
+import ./units { Reading }
+
+// The position and the target that the other rules go by come from what the caller gave.
+pub spec fn uses_inputs(before: Channel, after: Channel, reading: Reading, now: Int) -> Bool {
+  after.filter.readings == before.filter.readings + [reading.position]
+    and is_filtered(after.filter.readings, after.position)
+    and after.track.targets == before.track.targets
+    and is_on_mix(after.track.targets, now, after.target)
+}
 
 // A slider known to be touched, by its sensor or in any other way, gets no motor power.
 pub spec fn obeys_touch(after: Channel, response: Response, is_sensed: Bool) -> Bool {

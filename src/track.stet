@@ -1,5 +1,6 @@
 // One slider's part of the mix: timed targets, joined by straight lines.
 
+import ./mix { is_extended, is_in_order, is_on_mix, is_too_early }
 import ./units { Position, Tick }
 
 // A glide trails what it aims at by this many ticks, so it aims this far ahead.
@@ -20,15 +21,27 @@ pub OutOfOrder is Shown {
 pub data Goal { now: Position, ahead: Position }
 
 pub type Track {
-  targets: List<Target> = [],
+  pub readonly targets: List<Target> = [],
   current: Size = 0,  // The targets that begin the lines that the goal's two times are on.
   ahead: Size = 0,
 }
   claim max(@current, @ahead) < max(@targets.size, 1)
+  claim is_in_order(@targets)
 
 pub fn Track.new() -> Track { Track {} }
 
+// Whether it has moved on to lines that begin after this time's goal.
+pub spec fn Track.is_ahead_of(self, time: Int) -> Bool {
+  (@current > 0 and @targets[@current].time > time)
+    or (@ahead > 0 and @targets[@ahead].time > time + lead_ticks)
+}
+
 pub fn Track.add(edit self, target: Target, now: Tick) fails OutOfOrder {
+  proved require not @is_ahead_of(now)
+  claim not @is_ahead_of(now)
+  claim fails == is_too_early(old @targets, target)
+  claim if fails { self == old self } else { is_extended(old @targets, @targets, target, now) }
+
   if edit @targets.last() is some(latest) {
     if target.time <= latest.time { fail OutOfOrder { time: target.time, latest: latest.time } }
 
@@ -52,8 +65,14 @@ pub fn Track.clear(edit self) {
   (@current, @ahead) = (0, 0)
 }
 
-// Returns none if there are no targets. The time mustn't go back from one call to the next.
+// Returns none if there are no targets.
 pub fn Track.goal(edit self, now: Tick) -> Goal? {
+  proved require not @is_ahead_of(now)
+  claim not @is_ahead_of(now)
+  claim @targets == old @targets
+  claim is_on_mix(@targets, now, result?.now)
+  claim is_on_mix(@targets, now + lead_ticks, result?.ahead)
+
   if @targets.is_empty() { return none }
   Goal {
     now: position_at(@targets, edit @current, now),
@@ -63,7 +82,10 @@ pub fn Track.goal(edit self, now: Tick) -> Goal? {
 
 fn position_at(targets: [Target], edit cursor: Size, time: Int) -> Position {
   require cursor < targets.size
+  proved require is_in_order(targets) and (cursor == 0 or targets[cursor].time <= time)
   claim cursor < targets.size
+  claim cursor == 0 or targets[cursor].time <= time
+  claim is_on_mix(targets, time, result)
 
   while cursor + 1 < targets.size and targets[cursor + 1].time <= time { cursor += 1 }
 
