@@ -8,7 +8,7 @@ import ./src/channel { Channel }
 import ./src/friction
 import ./src/mix { is_extended, is_too_early }
 import ./src/recorder
-import ./src/rules { obeys_touch, records_only_hands, stays_at_rest, uses_inputs }
+import ./src/rules { keeps_rules }
 import ./src/settings
 import ./src/track
 import ./src/units
@@ -84,14 +84,7 @@ pub fn Driver.tick(edit self, readings: [Reading; slider_count]) -> [Response; s
   claim every slider in 0..slider_count {
     spec before = (old @channels)[slider]
     spec after = @channels[slider]
-    uses_inputs(before, after, readings[slider], @now)
-      and obeys_touch(
-        after,
-        result[slider],
-        readings[slider].capacitance >= @settings.touch_capacitance,
-      )
-      and records_only_hands(before, after, result[slider])
-      and stays_at_rest(before, after, result[slider], @settings.tolerance)
+    keeps_rules(before, after, @now, readings[slider], @settings, result[slider])
   }
 
   // Each tick has its own time for edits, so a slider's edits have strictly increasing times.

@@ -2,7 +2,7 @@
 
 import ./hand { Hand }
 import ./recorder { HandEdit, Point, Recorder }
-import ./rules { obeys_touch, records_only_hands, stays_at_rest, uses_inputs }
+import ./rules { keeps_rules }
 import ./sensors { PositionFilter, is_filtered }
 import ./servo { Servo }
 import ./settings { Settings }
@@ -22,10 +22,10 @@ pub type Channel {
   pub readonly target: Position? = none,
   pub readonly hand: Hand = Hand(),
   pub readonly servo: Servo = Servo(),
-  recorder: Recorder = Recorder(),
+  pub readonly recorder: Recorder = Recorder(),
 }
   claim if @recorder.is_recording() { @servo.power == 0 and @hand.coast.is_over }
-  claim if @recorder.is_recording() { @position is not none }
+  claim if @position is none { @servo.is_resting() and not @recorder.is_recording() }
   claim is_filtered(@filter.readings, @position)
 
 pub fn Channel.new() -> Channel { Channel {} }
@@ -44,10 +44,7 @@ pub fn Channel.tick(edit self, now: Tick, reading: Reading, settings: Settings) 
   proved require not @is_ahead_of(now - 1)
   claim not @is_ahead_of(now)
   claim never panics
-  claim uses_inputs(old self, self, reading, now)
-  claim obeys_touch(self, result, reading.capacitance >= settings.touch_capacitance)
-  claim records_only_hands(old self, self, result)
-  claim stays_at_rest(old self, self, result, settings.tolerance)
+  claim keeps_rules(old self, self, now, reading, settings, result)
   claim if result.hand_edit is some(made) { made.time == now - 1 }
 
   goal = @track.goal(now)
@@ -81,7 +78,7 @@ fn Channel.record(edit self, before: Point, point: Point) -> HandEdit? {
 }
 
 fn Channel.drive(edit self, goal: Goal?, position: Position, settings: Settings) {
-  proved require not @recorder.is_recording()
+  proved require not @recorder.is_recording() and @position == position
 
   if goal is some(wanted) and not @hand.has_slider() {
     if @servo.follow(wanted, position, settings) is some(resistance) {

@@ -16,10 +16,11 @@ pub type Setbacks = Int where 0 <= it <= max_setbacks
 
 pub type Hand {
   pub readonly is_touching: Bool = false,
-  hold_left: Size = 0,
+  pub readonly hold_left: Size = 0,
   pub readonly coast: Coast = Coast(),
   pub readonly anchor: Position = 0,  // Where the motor or the hand last left the slider.
 }
+  claim if @is_touching { @hold_left > 0 }
 
 pub fn Hand.new() -> Hand { Hand {} }
 

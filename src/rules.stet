@@ -3,10 +3,28 @@
 import ./channel { Channel, Response }
 import ./mix { is_on_mix }
 import ./sensors { is_filtered }
+import ./settings { Settings }
 import ./units { Reading }
 
+pub spec fn keeps_rules(
+  before: Channel,
+  after: Channel,
+  now: Int,
+  reading: Reading,
+  settings: Settings,
+  response: Response,
+) -> Bool {
+  response.power == after.servo.power
+    and uses_inputs(before, after, reading, now)
+    and obeys_touch(after, response, reading.capacitance >= settings.touch_capacitance)
+    and gives_back(before, after, reading, settings)
+    and records_every_hand(before, after, response)
+    and records_only_hands(before, after, response)
+    and stays_at_rest(before, after, response, settings.tolerance)
+}
+
 // The position and the target that the other rules go by come from what the caller gave.
-pub spec fn uses_inputs(before: Channel, after: Channel, reading: Reading, now: Int) -> Bool {
+spec fn uses_inputs(before: Channel, after: Channel, reading: Reading, now: Int) -> Bool {
   after.filter.readings == before.filter.readings + [reading.position]
     and is_filtered(after.filter.readings, after.position)
     and after.track.targets == before.track.targets
@@ -14,7 +32,7 @@ pub spec fn uses_inputs(before: Channel, after: Channel, reading: Reading, now: 
 }
 
 // A slider known to be touched, by its sensor or in any other way, gets no motor power.
-pub spec fn obeys_touch(after: Channel, response: Response, is_sensed: Bool) -> Bool {
+spec fn obeys_touch(after: Channel, response: Response, is_sensed: Bool) -> Bool {
   if is_sensed or after.hand.has_slider() {
     after.hand.has_slider() and response.power == 0
   } else {
@@ -22,9 +40,57 @@ pub spec fn obeys_touch(after: Channel, response: Response, is_sensed: Bool) -> 
   }
 }
 
+// A hand keeps a slider for 50 ticks after a touch, and for 500 after moving it with no touch.
+// Nothing else but a resisted move holds a slider.
+spec fn gives_back(before: Channel, after: Channel, reading: Reading, settings: Settings) -> Bool {
+  is_touching = reading.capacitance >= settings.touch_capacitance
+    or (before.hand.is_touching and reading.capacitance > settings.release_capacitance)
+  least = if is_moved_by_hand(before, after) { 500 } else { 0 }
+  hold = if is_touching { 50 } else { max(before.hand.hold_left - 1, least) }
+  after.hand.is_touching == is_touching
+    and (after.hand.hold_left == hold or (hold == 0 and gives_way(before, after)))
+}
+
+// A resisted move ends, and the slider is left alone for longer with each one in a row.
+spec fn gives_way(before: Channel, after: Channel) -> Bool {
+  not before.servo.is_resting()
+    and after.servo.is_resting()
+    and after.hand.hold_left == [500, 1000, 2000, 4000][before.servo.setbacks]
+    and after.servo.setbacks == min(before.servo.setbacks + 1, 3)
+}
+
+// Whether a slider is more than 8 counts from its anchor, where the motor or a hand left it.
+spec fn is_moved_by_hand(before: Channel, after: Channel) -> Bool {
+  not is_being_left(before, after)
+    and after.position is some(position)
+    and (position - before.hand.anchor).abs() > 8
+}
+
+// Whether the motor may still be moving a slider, or a hand is letting go of it in this tick.
+spec fn is_being_left(before: Channel, after: Channel) -> Bool {
+  is_let_go = not after.hand.is_touching and (before.hand.is_touching or before.hand.hold_left == 1)
+  before.servo.power != 0 or not before.hand.coast.is_over or is_let_go
+}
+
+// A gesture starts from the anchor whenever a hand moves a slider, and lasts as long as it's held.
+spec fn records_every_hand(before: Channel, after: Channel, response: Response) -> Bool {
+  is_moved = is_moved_by_hand(before, after)
+  (was_recording, is_recording) = (before.recorder.is_recording(), after.recorder.is_recording())
+  position = after.position else return response.hand_edit is none
+  is_anchored = is_moved or is_being_left(before, after)
+  is_start = response.hand_edit?.kind == :start
+
+  after.hand.anchor == (if is_anchored { position } else { before.hand.anchor })
+    and is_recording == (is_moved or (was_recording and after.hand.has_slider()))
+    and is_start == (is_recording and not was_recording)
+    and (response.hand_edit?.kind == :end) == (was_recording and not is_recording)
+    and (response.hand_edit is none or was_recording or is_recording)
+    and (not is_start or response.hand_edit?.position == before.hand.anchor)
+}
+
 // There's only an edit once the motor has been off for 64 ticks, and a gesture only starts with a
 // movement that noise can't explain.
-pub spec fn records_only_hands(before: Channel, after: Channel, response: Response) -> Bool {
+spec fn records_only_hands(before: Channel, after: Channel, response: Response) -> Bool {
   is_counted = unpowered_ticks(after)
     <= if response.power == 0 { unpowered_ticks(before) + 1 } else { 0 }
   made = response.hand_edit else return is_counted
@@ -45,12 +111,7 @@ spec fn unpowered_ticks(channel: Channel) -> Int {
 }
 
 // A slider resting within tolerance stays unpowered, though it may read up to 4 counts outside it.
-pub spec fn stays_at_rest(
-  before: Channel,
-  after: Channel,
-  response: Response,
-  tolerance: Int,
-) -> Bool {
+spec fn stays_at_rest(before: Channel, after: Channel, response: Response, tolerance: Int) -> Bool {
   is_outside = after.position is some(position)
     and after.target is some(target)
     and (position - target).abs() > tolerance + 4

@@ -29,7 +29,7 @@ type Phase = resting(Rest) | pushing(Push) | gliding(Move)
 
 pub type Servo {
   phase: Phase = :resting(Rest {}),
-  setbacks: Setbacks = 0,
+  pub readonly setbacks: Setbacks = 0,
   pub readonly power: Power = 0,
   pub readonly friction: Friction? = none,
 }
