@@ -37,7 +37,7 @@ pub type Driver {
   channels: [Channel; slider_count],
 }
   claim every method { @now >= old @now and @settings == old @settings }
-  claim every channel in @channels { not channel.is_ahead_of(@now) }
+  claim every channel in @channels { channel.is_at(@now) }
 
 pub fn Driver.new(chosen: Settings = Settings {}) -> Driver {
   claim result.settings == chosen and result.now == 0

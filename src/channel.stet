@@ -30,9 +30,14 @@ pub type Channel {
 
 pub fn Channel.new() -> Channel { Channel {} }
 
-// Whether it has seen a time later than this one.
-pub spec fn Channel.is_ahead_of(self, time: Int) -> Bool {
-  @track.is_ahead_of(time) or @recorder.is_ahead_of(time)
+// Whether its latest tick could have been at this time.
+pub spec fn Channel.is_at(self, time: Int) -> Bool {
+  not @track.is_ahead_of(time)
+    and if @recorder.stroke.last() is some(latest) {
+      latest.time == time and @position == latest.position
+    } else {
+      true
+    }
 }
 
 pub spec fn Channel.differs_only_in_mix(self, before: Channel) -> Bool {
@@ -41,8 +46,8 @@ pub spec fn Channel.differs_only_in_mix(self, before: Channel) -> Bool {
 
 pub fn Channel.tick(edit self, now: Tick, reading: Reading, settings: Settings) -> Response {
   require now > 0
-  proved require not @is_ahead_of(now - 1)
-  claim not @is_ahead_of(now)
+  proved require @is_at(now - 1)
+  claim @is_at(now)
   claim never panics
   claim keeps_rules(old self, self, now, reading, settings, result)
   claim if result.hand_edit is some(made) { made.time == now - 1 }
@@ -73,6 +78,7 @@ pub fn Channel.tick(edit self, now: Tick, reading: Reading, settings: Settings) 
 
 fn Channel.record(edit self, before: Point, point: Point) -> HandEdit? {
   proved require @servo.power == 0 and @hand.coast.is_over and @position is not none
+  proved require @recorder.can_take(before, point)
 
   if @hand.has_slider() { @recorder.record(before, point) } else { @recorder.finish(before) }
 }

@@ -44,21 +44,68 @@ fn Line.pass_near(edit self, point: Point) {
   if over.is_below(@highest) { @highest = over }
 }
 
-pub type Recorder { line: Line? = none }
+// Whether any slope that the line can still take passes near this point.
+spec fn Line.covers(self, point: Point) -> Bool {
+  (rise, run) = (point.position - @from.position, point.time - @from.time)
+  run > 0
+    and @lowest.run > 0
+    and @highest.run > 0
+    and (rise - edit_tolerance) * @lowest.run <= @lowest.rise * run
+    and @highest.rise * run <= (rise + edit_tolerance) * @highest.run
+}
+
+// Whether a straight line between these two passes within 8 counts of the point.
+spec fn passes_near(from: Point, to: Point, point: Point) -> Bool {
+  run = to.time - from.time
+  error = (point.position - from.position) * run
+    - (to.position - from.position) * (point.time - from.time)
+  error.abs() <= 8 * run
+}
+
+proof fn covered_point_is_near(line: Line, end: Point, point: Point) {
+  require end.time > line.from.time, line.can_end_at(end), line.covers(point)
+  claim passes_near(line.from, end, point)
+}
+
+pub spec fn is_straight(stroke: [Point]) -> Bool {
+  every point in stroke { passes_near(stroke[0], stroke[stroke.size - 1], point) }
+}
+
+pub type Recorder {
+  line: Line? = none,
+
+  // The latest edit of the gesture that's under way, and each point since.
+  pub readonly stroke: ProofOnly<List<Point>> = proof_only([]),
+}
+  claim is_straight(@stroke)
+  claim if @line is some(line) {
+    @stroke.size >= 2
+      and @stroke[0] == line.from
+      and every at in 1..@stroke.size { line.covers(@stroke[at]) }
+  } else {
+    @stroke.is_empty()
+  }
 
 pub fn Recorder.new() -> Recorder { Recorder {} }
 
 pub fn Recorder.is_recording(self) -> Bool { @line is not none }
 
-pub spec fn Recorder.is_ahead_of(self, time: Int) -> Bool {
-  @line is some(line) and line.from.time > time
+pub spec fn Recorder.can_take(self, before: Point, point: Point) -> Bool {
+  before.time < point.time and (@stroke.is_empty() or @stroke.last() == before)
 }
 
 // Takes in one tick of a gesture. Any edit is for the point before, since it's only the next one
 // that shows where a line has to bend.
 pub fn Recorder.record(edit self, before: Point, point: Point) -> HandEdit? {
+  proved require @can_take(before, point)
+
   if edit @line is some(line) and line.can_end_at(point) {
+    prove every at in 1..@stroke.size { passes_near(line.from, point, @stroke[at]) } by {
+      covered_point_is_near(line, point, @stroke[at])
+    }
+
     line.pass_near(point)
+    @stroke = proof_only(@stroke + [point])
     return none
   }
 
@@ -66,11 +113,13 @@ pub fn Recorder.record(edit self, before: Point, point: Point) -> HandEdit? {
   var next = Line { from: before }
   next.pass_near(point)
   @line = next
+  @stroke = proof_only([before, point])
   HandEdit { time: before.time, position: before.position, kind }
 }
 
 // Ends the gesture, if there is one, at the last point that was recorded.
 pub fn Recorder.finish(edit self, last: Point) -> HandEdit? {
   _ = try @line.take()
+  @stroke = proof_only([])
   HandEdit { time: last.time, position: last.position, kind: :end }
 }

@@ -2,14 +2,15 @@
 
 import ./channel { Channel, Response }
 import ./mix { is_on_mix }
+import ./recorder { Point, is_straight }
 import ./sensors { is_filtered }
 import ./settings { Settings }
-import ./units { Reading }
+import ./units { Reading, Tick }
 
 pub spec fn keeps_rules(
   before: Channel,
   after: Channel,
-  now: Int,
+  now: Tick,
   reading: Reading,
   settings: Settings,
   response: Response,
@@ -20,11 +21,12 @@ pub spec fn keeps_rules(
     and gives_back(before, after, reading, settings)
     and records_every_hand(before, after, response)
     and records_only_hands(before, after, response)
+    and retraces_hand(before, after, response, now)
     and stays_at_rest(before, after, response, settings.tolerance)
 }
 
 // The position and the target that the other rules go by come from what the caller gave.
-spec fn uses_inputs(before: Channel, after: Channel, reading: Reading, now: Int) -> Bool {
+spec fn uses_inputs(before: Channel, after: Channel, reading: Reading, now: Tick) -> Bool {
   after.filter.readings == before.filter.readings + [reading.position]
     and is_filtered(after.filter.readings, after.position)
     and after.track.targets == before.track.targets
@@ -108,6 +110,21 @@ spec fn unpowered_ticks(channel: Channel) -> Int {
   if coast.is_over { return 65 }
   if coast.newer is none { return 0 }
   (if coast.older is none { 32 } else { 64 }) - coast.ticks_to_skip
+}
+
+// A stroke is an edit and every position since. The next edit is the stroke's last point, and a
+// straight line between the two stays within 8 counts of it all.
+spec fn retraces_hand(before: Channel, after: Channel, response: Response, now: Tick) -> Bool {
+  (earlier, stroke) = (before.recorder.stroke, after.recorder.stroke)
+  position = after.position else return stroke.is_empty()
+  here = Point { time: now, position }
+  made = response.hand_edit else {
+    return stroke == if after.recorder.is_recording() { earlier + [here] } else { [] }
+  }
+
+  corner = Point { time: made.time, position: made.position }
+  (made.kind == :start or (earlier.last() == corner and is_straight(earlier)))
+    and stroke == if made.kind == :end { [] } else { [corner, here] }
 }
 
 // A slider resting within tolerance stays unpowered, though it may read up to 4 counts outside it.
