@@ -2,7 +2,7 @@
 
 import ./hand { Hand }
 import ./recorder { HandEdit, Point, Recorder }
-import ./rules { keeps_rules }
+import ./rules
 import ./sensors { PositionFilter, is_filtered }
 import ./servo { Servo }
 import ./settings { Settings }
@@ -20,6 +20,7 @@ pub type Channel {
   pub readonly filter: PositionFilter = PositionFilter(),
   pub readonly position: Position? = none,
   pub readonly target: Position? = none,
+  pub readonly target_ahead: ProofOnly<Position?> = proof_only(none),
   pub readonly hand: Hand = Hand(),
   pub readonly servo: Servo = Servo(),
   pub readonly recorder: Recorder = Recorder(),
@@ -49,11 +50,21 @@ pub fn Channel.tick(edit self, now: Tick, reading: Reading, settings: Settings) 
   proved require @is_at(now - 1)
   claim @is_at(now)
   claim never panics
-  claim keeps_rules(old self, self, now, reading, settings, result)
+  claim result.power == @servo.power
+  claim rules.uses_inputs(old self, self, reading, now)
+  claim rules.obeys_touch(self, result, reading.capacitance >= settings.touch_capacitance)
+  claim rules.gives_back(old self, self, reading, settings)
+  claim rules.records_every_hand(old self, self, result)
+  claim rules.records_only_hands(old self, self, result)
+  claim rules.retraces_hand(old self, self, result, now)
+  claim rules.stays_at_rest(old self, self, result, settings.tolerance)
+  claim rules.sets_off(old self, self, result, now, settings.tolerance)
+  claim rules.is_gentle(old @servo, @servo)
   claim if result.hand_edit is some(made) { made.time == now - 1 }
 
   goal = @track.goal(now)
   @target = goal?.now
+  @target_ahead = proof_only(goal?.ahead)
   previous = @position
   @position = @filter.add(reading.position)
   @hand.sense_touch(reading.capacitance, @position else reading.position, settings)

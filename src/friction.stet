@@ -34,7 +34,16 @@ pub fn friction_limit(sticking: F64) -> F64 { sticking * 1.25 + 100.0 }
 // The motor power that starts a slider moving, and the power that keeps it moving.
 pub data Friction { sticking: F64, sliding: F64 }
 
+// It's a little wider than what a move can measure, to leave room for rounding.
+pub spec fn is_plausible(known: Friction?) -> Bool {
+  friction = known else return true
+  59.0 <= friction.sticking <= 661.0
+}
+
 pub fn learn(known: Friction?, measured: Friction) -> Friction {
+  proved require is_plausible(known) and 60.0 <= measured.sticking <= 660.0
+  claim is_plausible(result)
+
   before = known else return measured
   Friction {
     sticking: before.sticking + (measured.sticking - before.sticking) * learning_rate,
@@ -43,7 +52,7 @@ pub fn learn(known: Friction?, measured: Friction) -> Friction {
 }
 
 // A push on a stuck slider, which rises until the slider moves.
-pub type Push { origin: F64, pub readonly direction: Direction, effort: F64 }
+pub type Push { origin: F64, pub readonly direction: Direction, pub readonly effort: F64 }
 
 pub fn Push.new(origin: F64, direction: Direction, known: Friction?) -> Push {
   Push {

@@ -4,6 +4,7 @@ import ./channel { Channel, Response }
 import ./mix { is_on_mix }
 import ./recorder { Point, is_straight }
 import ./sensors { is_filtered }
+import ./servo { Servo }
 import ./settings { Settings }
 import ./units { Reading, Tick }
 
@@ -23,10 +24,12 @@ pub spec fn keeps_rules(
     and records_only_hands(before, after, response)
     and retraces_hand(before, after, response, now)
     and stays_at_rest(before, after, response, settings.tolerance)
+    and sets_off(before, after, response, now, settings.tolerance)
+    and is_gentle(before.servo, after.servo)
 }
 
 // The position and the target that the other rules go by come from what the caller gave.
-spec fn uses_inputs(before: Channel, after: Channel, reading: Reading, now: Tick) -> Bool {
+pub spec fn uses_inputs(before: Channel, after: Channel, reading: Reading, now: Tick) -> Bool {
   after.filter.readings == before.filter.readings + [reading.position]
     and is_filtered(after.filter.readings, after.position)
     and after.track.targets == before.track.targets
@@ -34,7 +37,7 @@ spec fn uses_inputs(before: Channel, after: Channel, reading: Reading, now: Tick
 }
 
 // A slider known to be touched, by its sensor or in any other way, gets no motor power.
-spec fn obeys_touch(after: Channel, response: Response, is_sensed: Bool) -> Bool {
+pub spec fn obeys_touch(after: Channel, response: Response, is_sensed: Bool) -> Bool {
   if is_sensed or after.hand.has_slider() {
     after.hand.has_slider() and response.power == 0
   } else {
@@ -44,7 +47,12 @@ spec fn obeys_touch(after: Channel, response: Response, is_sensed: Bool) -> Bool
 
 // A hand keeps a slider for 50 ticks after a touch, and for 500 after moving it with no touch.
 // Nothing else but a resisted move holds a slider.
-spec fn gives_back(before: Channel, after: Channel, reading: Reading, settings: Settings) -> Bool {
+pub spec fn gives_back(
+  before: Channel,
+  after: Channel,
+  reading: Reading,
+  settings: Settings,
+) -> Bool {
   is_touching = reading.capacitance >= settings.touch_capacitance
     or (before.hand.is_touching and reading.capacitance > settings.release_capacitance)
   least = if is_moved_by_hand(before, after) { 500 } else { 0 }
@@ -75,7 +83,7 @@ spec fn is_being_left(before: Channel, after: Channel) -> Bool {
 }
 
 // A gesture starts from the anchor whenever a hand moves a slider, and lasts as long as it's held.
-spec fn records_every_hand(before: Channel, after: Channel, response: Response) -> Bool {
+pub spec fn records_every_hand(before: Channel, after: Channel, response: Response) -> Bool {
   is_moved = is_moved_by_hand(before, after)
   (was_recording, is_recording) = (before.recorder.is_recording(), after.recorder.is_recording())
   position = after.position else return response.hand_edit is none
@@ -92,7 +100,7 @@ spec fn records_every_hand(before: Channel, after: Channel, response: Response) 
 
 // There's only an edit once the motor has been off for 64 ticks, and a gesture only starts with a
 // movement that noise can't explain.
-spec fn records_only_hands(before: Channel, after: Channel, response: Response) -> Bool {
+pub spec fn records_only_hands(before: Channel, after: Channel, response: Response) -> Bool {
   is_counted = unpowered_ticks(after)
     <= if response.power == 0 { unpowered_ticks(before) + 1 } else { 0 }
   made = response.hand_edit else return is_counted
@@ -114,7 +122,7 @@ spec fn unpowered_ticks(channel: Channel) -> Int {
 
 // A stroke is an edit and every position since. The next edit is the stroke's last point, and a
 // straight line between the two stays within 8 counts of it all.
-spec fn retraces_hand(before: Channel, after: Channel, response: Response, now: Tick) -> Bool {
+pub spec fn retraces_hand(before: Channel, after: Channel, response: Response, now: Tick) -> Bool {
   (earlier, stroke) = (before.recorder.stroke, after.recorder.stroke)
   position = after.position else return stroke.is_empty()
   here = Point { time: now, position }
@@ -128,9 +136,53 @@ spec fn retraces_hand(before: Channel, after: Channel, response: Response, now: 
 }
 
 // A slider resting within tolerance stays unpowered, though it may read up to 4 counts outside it.
-spec fn stays_at_rest(before: Channel, after: Channel, response: Response, tolerance: Int) -> Bool {
+pub spec fn stays_at_rest(
+  before: Channel,
+  after: Channel,
+  response: Response,
+  tolerance: Int,
+) -> Bool {
   is_outside = after.position is some(position)
     and after.target is some(target)
     and (position - target).abs() > tolerance + 4
   is_outside or not before.servo.is_resting() or (after.servo.is_resting() and response.power == 0)
+}
+
+// A slider that has landed, and isn't held, is powered toward the mix if and only if that's out of
+// tolerance, and will still be so on the same side in 32 ticks.
+pub spec fn sets_off(
+  before: Channel,
+  after: Channel,
+  response: Response,
+  now: Tick,
+  tolerance: Int,
+) -> Bool {
+  position = after.position else return response.power == 0
+  target = after.target else return response.power == 0
+  if not before.servo.is_resting() { return true }
+
+  // A gesture's end takes one more tick, after the hand has let go.
+  is_held = after.hand.has_slider() or before.recorder.is_recording()
+  if is_held or after.servo.landing_left() > 0 { return response.power == 0 }
+
+  ahead = after.target_ahead else return false
+  is_on_mix(after.track.targets, now + 32, ahead)
+    and (response.power > 0) == (min(target, ahead) - position > tolerance + 4)
+    and (response.power < 0) == (position - max(target, ahead) > tolerance + 4)
+    and after.servo.is_resting() == (response.power == 0)
+}
+
+// Power builds by at most 4% in a tick, and there are at least 24 ticks between moves.
+pub spec fn is_gentle(from: Servo, to: Servo) -> Bool {
+  is_same_way = (from.power > 0) == (to.power > 0)
+  least_wait = if from.is_resting() {
+    from.landing_left() - 1
+  } else if to.is_resting() {
+    24
+  } else {
+    0
+  }
+
+  to.power.abs() <= 40 + (if is_same_way { from.power.abs() } else { 0 })
+    and to.landing_left() >= least_wait
 }

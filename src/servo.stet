@@ -1,8 +1,9 @@
 // Decides one motor's power. Each move is a push, a glide and a landing, and then the slider rests.
 
-import ./friction { Friction, Push, friction_limit, learn, notice_speed }
+import ./friction { Friction, Push, friction_limit, is_plausible, learn, notice_speed }
 import ./glide { Direction, Glide }
 import ./hand { Setbacks, max_setbacks }
+import ./rules { is_gentle }
 import ./settings { Settings, Tolerance }
 import ./track { Goal }
 import ./units { Position, Power, jitter, max_power, position_noise }
@@ -34,11 +35,20 @@ pub type Servo {
   pub readonly friction: Friction? = none,
 }
   claim if @phase is :resting(_) { @power == 0 }
+  claim is_plausible(@friction)
+  claim if @phase is :resting(rest) { rest.landing_left <= landing_ticks }
+  claim if @phase is :pushing(push) { 50.0 <= push.effort <= 655.0 }
+  claim if @phase is :gliding(move) { 60.0 <= move.sticking <= 660.0 }
 
 pub fn Servo.new() -> Servo { Servo {} }
 
 // Whether the motor is off, with no move under way.
 pub fn Servo.is_resting(self) -> Bool { @phase is :resting(_) }
+
+// How long a slider that's resting still has to wait before its next move.
+pub spec fn Servo.landing_left(self) -> Int {
+  if @phase is :resting(rest) { rest.landing_left } else { 0 }
+}
 
 // Spends a tick with the motor off. Nothing is learned from a move that this cuts short.
 pub fn Servo.rest(edit self, position: Position) {
@@ -51,6 +61,14 @@ pub data Resistance { earlier: Setbacks }
 
 // Sets the power for the next tick. If the move meets resistance, that's 0.
 pub fn Servo.follow(edit self, goal: Goal, position: Position, settings: Settings) -> Resistance? {
+  spec way = way_to_move(position, goal, settings.tolerance)
+  claim is_gentle(old self, self)
+  claim if (old self).is_resting() and @landing_left() == 0 {
+    (@power > 0) == (way == :up)
+      and (@power < 0) == (way == :down)
+      and @is_resting() == (way is none)
+  }
+
   if edit @phase is :gliding(move) { move.glide.observe(position, @power) }
   if @is_resisted(position) { return @give_way(position) }
 
@@ -115,6 +133,9 @@ fn way_to_move(position: Position, goal: Goal, tolerance: Tolerance) -> Directio
 
 // Power can fall away at once, but only builds gradually.
 fn soften(before: Power, force: F64) -> Power {
+  claim if force >= 1.0 { result > 0 }
+  claim if force <= -1.0 { result < 0 }
+
   wanted = force.to_int_clamped(-max_power, max_power)
   wanted.clamp(min(before, 0) - max_power_rise, max(before, 0) + max_power_rise)
 }
