@@ -122,3 +122,6 @@ pub fn Driver.is_held(self, slider: SliderIndex) -> Bool { @channels[slider].han
 pub fn Driver.learned_friction(self, slider: SliderIndex) -> Friction? {
   @channels[slider].servo.friction
 }
+
+// For the proofs in proved.stet.
+internal spec fn Driver.channel(self, slider: SliderIndex) -> Channel { @channels[slider] }

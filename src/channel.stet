@@ -56,6 +56,7 @@ pub fn Channel.tick(edit self, now: Tick, reading: Reading, settings: Settings) 
   claim rules.gives_back(old self, self, reading, settings)
   claim rules.records_every_hand(old self, self, result)
   claim rules.records_only_hands(old self, self, result)
+  claim rules.watches_coast(old self, self)
   claim rules.retraces_hand(old self, self, result, now)
   claim rules.stays_at_rest(old self, self, result, settings.tolerance)
   claim rules.sets_off(old self, self, result, now, settings.tolerance)

@@ -1,6 +1,7 @@
 // The rules that each tick is proved to keep, for one slider. None of this runs.
 
 import ./channel { Channel, Response }
+import ./coast { Coast }
 import ./mix { is_on_mix }
 import ./recorder { Point, is_straight }
 import ./sensors { is_filtered }
@@ -22,6 +23,7 @@ pub spec fn keeps_rules(
     and gives_back(before, after, reading, settings)
     and records_every_hand(before, after, response)
     and records_only_hands(before, after, response)
+    and watches_coast(before, after)
     and retraces_hand(before, after, response, now)
     and stays_at_rest(before, after, response, settings.tolerance)
     and sets_off(before, after, response, now, settings.tolerance)
@@ -118,6 +120,28 @@ spec fn unpowered_ticks(channel: Channel) -> Int {
   if coast.is_over { return 65 }
   if coast.newer is none { return 0 }
   (if coast.older is none { 32 } else { 64 }) - coast.ticks_to_skip
+}
+
+// From its last power, a slider's position is marked every 32 ticks. It may be coasting for as long
+// as each span takes it more than 8 counts onward, and more than 16 fewer than the span before.
+pub spec fn watches_coast(before: Channel, after: Channel) -> Bool {
+  from = if before.servo.power != 0 { Coast() } else { before.hand.coast }
+  to = after.hand.coast
+  position = after.position else return to == from
+  if from.is_over { return to == from }
+  if from.ticks_to_skip > 0 {
+    return not to.is_over
+      and (to.older, to.newer) == (from.older, from.newer)
+      and to.ticks_to_skip == from.ticks_to_skip - 1
+  }
+
+  is_over = from.older is some(older)
+    and from.newer is some(newer)
+    and not (8 < position - newer < newer - older - 16 or 8 < newer - position < older - newer - 16)
+  to.is_over == is_over
+    and to.older == from.newer
+    and to.newer == position
+    and to.ticks_to_skip == 31
 }
 
 // A stroke is an edit and every position since. The next edit is the stroke's last point, and a
