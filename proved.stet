@@ -1,8 +1,10 @@
 // The rules that take many ticks to state. Each of these runs the real driver, from any state that
 // it can be in, and is proved to return true. A session holds each tick's readings.
 
-import ./faders { Driver, Reading, SliderIndex, slider_count }
+import ./faders { Driver, Position, Reading, SliderIndex, slider_count }
+import ./src/mix { stands_at }
 import ./src/physics { Course, is_coasting, is_watched, stops_or_slows }
+import ./src/rules { nears_rest }
 
 // However long a slider coasts once its power is cut, it makes no edit.
 pub fn coasting_makes_no_edit(
@@ -29,4 +31,59 @@ pub fn coasting_makes_no_edit(
   }
 
   true
+}
+
+// A slider that has arrived comes to rest, whatever it was in the middle of. For one second, this
+// one stays near one place, within tolerance of a mix that stands still.
+pub fn arrived_slider_rests(
+  edit driver: Driver,
+  slider: SliderIndex,
+  session: [[Reading; slider_count]],
+  place: Position,
+  target: Position,
+) -> Bool {
+  proved require session.size == 1000
+  proved require stands_at(driver.targets(slider), target, driver.now, driver.now + 1032)
+  claim result
+
+  var power = 0
+  for at, readings in session {
+    invariant driver.now == old driver.now + at
+    invariant driver.targets(slider) == (old driver).targets(slider)
+    invariant if driver.channel(slider).servo.is_resting() {
+      power == 0
+    } else {
+      driver.channel(slider).servo.ticks_to_rest(place) <= 951.0 - 0.97 * F64(at)
+    }
+
+    spec before = driver.channel(slider)
+    power = driver.tick(readings)[slider].power
+    if not is_near(driver, slider, place, 12) { return true }
+    if not is_near(driver, slider, target, driver.settings.tolerance) { return true }
+
+    spec after = driver.channel(slider)
+    prove after.target == target and after.target_ahead == target
+    prove nears_rest(before.servo, after.servo, after.position else 0)
+    prove if before.servo.is_resting() { after.servo.is_resting() }
+    proof stays_on_time(
+      before.servo.ticks_to_rest(place),
+      after.servo.ticks_to_rest(place),
+      951.0,
+      at,
+    )
+  }
+
+  prove driver.channel(slider).servo.is_resting()
+  power == 0
+}
+
+fn is_near(driver: Driver, slider: SliderIndex, place: Position, distance: Int) -> Bool {
+  driver.position(slider) is some(position) and (position - place).abs() <= distance
+}
+
+proof fn stays_on_time(left: F64, next: F64, allowed: F64, at: Int) {
+  require 0.0 <= left <= 1000.0, 0.0 <= next <= 1000.0, 0.0 <= allowed <= 1000.0, 0 <= at <= 1000
+  claim if left <= allowed - 0.97 * F64(at) and next <= left - 0.98 {
+    next <= allowed - 0.97 * F64(at + 1)
+  }
 }

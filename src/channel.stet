@@ -59,7 +59,8 @@ pub fn Channel.tick(edit self, now: Tick, reading: Reading, settings: Settings) 
   claim rules.watches_coast(old self, self)
   claim rules.retraces_hand(old self, self, result, now)
   claim rules.stays_at_rest(old self, self, result, settings.tolerance)
-  claim rules.sets_off(old self, self, result, now, settings.tolerance)
+  claim rules.sets_off(old self, self, result, settings.tolerance)
+  claim rules.winds_down(old self, self)
   claim rules.is_gentle(old @servo, @servo)
   claim if result.hand_edit is some(made) { made.time == now - 1 }
 

@@ -1,5 +1,7 @@
 // What's been learned of a slider's friction, and the rising push that measures it.
 
+part proofs/friction
+
 import ./glide { Direction }
 import ./settings { Tolerance }
 import ./track { Goal }
@@ -37,11 +39,12 @@ pub data Friction { sticking: F64, sliding: F64 }
 // It's a little wider than what a move can measure, to leave room for rounding.
 pub spec fn is_plausible(known: Friction?) -> Bool {
   friction = known else return true
-  59.0 <= friction.sticking <= 661.0
+  59.0 <= friction.sticking <= 661.0 and -1.0 <= friction.sliding <= 1002.0
 }
 
 pub fn learn(known: Friction?, measured: Friction) -> Friction {
-  proved require is_plausible(known) and 60.0 <= measured.sticking <= 660.0
+  proved require is_plausible(known)
+  proved require 60.0 <= measured.sticking <= 660.0 and 0.0 <= measured.sliding <= 1001.0
   claim is_plausible(result)
 
   before = known else return measured
@@ -64,6 +67,19 @@ pub fn Push.new(origin: F64, direction: Direction, known: Friction?) -> Push {
 
 // Returns the force for the next tick. It only rises once the motor's power has caught up with it.
 pub fn Push.rise(edit self, power: Power) -> F64 {
+  proved require 50.0 <= @effort <= 650.0
+  claim 50.0 <= @effort <= 655.0
+  claim if @direction == :up { 49.0 <= result <= 656.0 and result >= @effort - 0.01 }
+  claim if @direction == :down { -656.0 <= result <= -49.0 and result <= 0.01 - @effort }
+  claim every next: Power {
+    if @along(next) >= @along(power) + 40 or F64(@along(next)) >= @effort - 1.6 {
+      @ticks_left(next) <= (old self).ticks_left(power) - 0.98
+    }
+  } by {
+    counts_down(old self, self, power, next)
+  }
+
+  prove (F64(power) * @direction.sign - F64(@along(power))).abs() <= 0.01 by { cases @direction }
   if F64(power) * @direction.sign > @effort - push_rise { @effort += push_rise }
   @effort * @direction.sign
 }

@@ -2,6 +2,8 @@
 // from a smooth plan, so the feedback can be gentle and doesn't turn the sensor's noise into a
 // buzz. Lengths are in counts, times in ticks, and forces in motor power.
 
+part proofs/glide
+
 import ./track { Goal, lead_ticks }
 import ./units { Position, Power, Speed }
 
@@ -82,6 +84,15 @@ fn Glide.along(self, value: Int) -> F64 { F64(value) * @direction.sign }
 
 // Takes in where the slider is after a tick at this power.
 pub fn Glide.observe(edit self, position: Position, power: Power) {
+  // A surprise that left the plan any further from the slider would have shown in the load.
+  claim if (old self).is_bounded() and not @is_resisted(1000.0) {
+    @is_bounded() and every place: Position {
+      if (place - position).abs() <= 12 { @distance_to(place) <= 308.0 }
+    }
+  }
+
+  claim every place: Position { identical(@ticks_left(place), (old self).ticks_left(place)) }
+
   @observed.advance((@along(power) - drag * @observed.speed - @load) * (1.0 / inertia))
   surprise = @along(position) - @observed.position
   @observed.position += position_correction * surprise
@@ -97,6 +108,17 @@ pub fn Glide.observe(edit self, position: Position, power: Power) {
 
 // Plans the next tick, and returns the force for it, toward higher positions.
 pub fn Glide.steer(edit self, goal: Goal, top_speed: Speed) -> F64 {
+  proved require @is_bounded() and @planned.position.abs() <= 4500.0
+  claim @is_bounded()
+  claim if goal.now == goal.ahead { @reach() >= (old self).reach() + 0.999 }
+  claim every place: Position {
+    if goal.now == goal.ahead and (old self).distance_to(place) <= 308.0 {
+      @ticks_left(place) <= (old self).ticks_left(place) - 0.98
+    }
+  } by {
+    counts_down(old self, self, place)
+  }
+
   // The plan is critically damped, so it doesn't overshoot, and trails a ramp by `lead_ticks`.
   gap = @along(goal.ahead) - @planned.position
   least_speed = if (goal.ahead - goal.now).abs() <= crawl { landing_speed } else { 0.0 }

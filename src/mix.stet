@@ -44,3 +44,12 @@ spec fn is_on_line(from: Target, to: Target, time: Int, position: Int) -> Bool {
   weighted = from.position * (to.time - time) + to.position * (time - from.time)
   (position * (to.time - from.time) - weighted).abs() < to.time - from.time
 }
+
+// Whether the mix is at this position all through these times.
+pub spec fn stands_at(targets: [Target], position: Position, from: Int, to: Int) -> Bool {
+  every time in from..=to {
+    every other: Position? {
+      if is_on_mix(targets, time, other) { other == position }
+    }
+  }
+}

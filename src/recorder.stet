@@ -98,6 +98,7 @@ pub spec fn Recorder.can_take(self, before: Point, point: Point) -> Bool {
 // that shows where a line has to bend.
 pub fn Recorder.record(edit self, before: Point, point: Point) -> HandEdit? {
   proved require @can_take(before, point)
+  claim never panics
 
   if edit @line is some(line) and line.can_end_at(point) {
     prove every at in 1..@stroke.size { passes_near(line.from, point, @stroke[at]) } by {

@@ -7,7 +7,7 @@ import ./recorder { Point, is_straight }
 import ./sensors { is_filtered }
 import ./servo { Servo }
 import ./settings { Settings }
-import ./units { Reading, Tick }
+import ./units { Position, Reading, Tick }
 
 pub spec fn keeps_rules(
   before: Channel,
@@ -26,7 +26,8 @@ pub spec fn keeps_rules(
     and watches_coast(before, after)
     and retraces_hand(before, after, response, now)
     and stays_at_rest(before, after, response, settings.tolerance)
-    and sets_off(before, after, response, now, settings.tolerance)
+    and sets_off(before, after, response, settings.tolerance)
+    and winds_down(before, after)
     and is_gentle(before.servo, after.servo)
 }
 
@@ -36,6 +37,7 @@ pub spec fn uses_inputs(before: Channel, after: Channel, reading: Reading, now: 
     and is_filtered(after.filter.readings, after.position)
     and after.track.targets == before.track.targets
     and is_on_mix(after.track.targets, now, after.target)
+    and is_on_mix(after.track.targets, now + 32, after.target_ahead)
 }
 
 // A slider known to be touched, by its sensor or in any other way, gets no motor power.
@@ -174,13 +176,7 @@ pub spec fn stays_at_rest(
 
 // A slider that has landed, and isn't held, is powered toward the mix if and only if that's out of
 // tolerance, and will still be so on the same side in 32 ticks.
-pub spec fn sets_off(
-  before: Channel,
-  after: Channel,
-  response: Response,
-  now: Tick,
-  tolerance: Int,
-) -> Bool {
+pub spec fn sets_off(before: Channel, after: Channel, response: Response, tolerance: Int) -> Bool {
   position = after.position else return response.power == 0
   target = after.target else return response.power == 0
   if not before.servo.is_resting() { return true }
@@ -190,8 +186,7 @@ pub spec fn sets_off(
   if is_held or after.servo.landing_left() > 0 { return response.power == 0 }
 
   ahead = after.target_ahead else return false
-  is_on_mix(after.track.targets, now + 32, ahead)
-    and (response.power > 0) == (min(target, ahead) - position > tolerance + 4)
+  (response.power > 0) == (min(target, ahead) - position > tolerance + 4)
     and (response.power < 0) == (position - max(target, ahead) > tolerance + 4)
     and after.servo.is_resting() == (response.power == 0)
 }
@@ -209,4 +204,18 @@ pub spec fn is_gentle(from: Servo, to: Servo) -> Bool {
 
   to.power.abs() <= 40 + (if is_same_way { from.power.abs() } else { 0 })
     and to.landing_left() >= least_wait
+}
+
+// While the mix stands still, a move that has stopped getting anywhere comes a tick nearer its end.
+pub spec fn winds_down(before: Channel, after: Channel) -> Bool {
+  position = after.position else return true
+  after.target != after.target_ahead or nears_rest(before.servo, after.servo, position)
+}
+
+pub spec fn nears_rest(from: Servo, to: Servo, position: Position) -> Bool {
+  every place: Position {
+    if not from.is_resting() and not to.is_resting() and (place - position).abs() <= 12 {
+      to.ticks_to_rest(place) <= from.ticks_to_rest(place) - 0.98
+    }
+  }
 }

@@ -3,7 +3,7 @@
 import ./friction { Friction, Push, friction_limit, is_plausible, learn, notice_speed }
 import ./glide { Direction, Glide }
 import ./hand { Setbacks, max_setbacks }
-import ./rules { is_gentle }
+import ./rules { is_gentle, nears_rest }
 import ./settings { Settings, Tolerance }
 import ./track { Goal }
 import ./units { Position, Power, jitter, max_power, position_noise }
@@ -38,7 +38,7 @@ pub type Servo {
   claim is_plausible(@friction)
   claim if @phase is :resting(rest) { rest.landing_left <= landing_ticks }
   claim if @phase is :pushing(push) { 50.0 <= push.effort <= 655.0 }
-  claim if @phase is :gliding(move) { 60.0 <= move.sticking <= 660.0 }
+  claim if @phase is :gliding(move) { 60.0 <= move.sticking <= 660.0 and move.glide.is_bounded() }
 
 pub fn Servo.new() -> Servo { Servo {} }
 
@@ -48,6 +48,19 @@ pub fn Servo.is_resting(self) -> Bool { @phase is :resting(_) }
 // How long a slider that's resting still has to wait before its next move.
 pub spec fn Servo.landing_left(self) -> Int {
   if @phase is :resting(rest) { rest.landing_left } else { 0 }
+}
+
+// If the mix stands still and the slider stays near this place, its move ends within this long.
+pub spec fn Servo.ticks_to_rest(self, place: Position) -> F64 {
+  opaque
+
+  claim 0.0 <= result <= 950.0
+
+  match @phase {
+    :resting(_) => 0.0
+    :pushing(push) => push.ticks_left(@power)
+    :gliding(move) => move.glide.ticks_left(place)
+  }
 }
 
 // Spends a tick with the motor off. Nothing is learned from a move that this cuts short.
@@ -63,6 +76,7 @@ pub data Resistance { earlier: Setbacks }
 pub fn Servo.follow(edit self, goal: Goal, position: Position, settings: Settings) -> Resistance? {
   spec way = way_to_move(position, goal, settings.tolerance)
   claim is_gentle(old self, self)
+  claim if goal.now == goal.ahead { nears_rest(old self, self, position) }
   claim if (old self).is_resting() and @landing_left() == 0 {
     (@power > 0) == (way == :up)
       and (@power < 0) == (way == :down)
@@ -70,30 +84,32 @@ pub fn Servo.follow(edit self, goal: Goal, position: Position, settings: Setting
   }
 
   if edit @phase is :gliding(move) { move.glide.observe(position, @power) }
-  if @is_resisted(position) { return @give_way(position) }
+  if @phase.is_resisted(position, @friction) {
+    (@phase, @power) = (:resting(Rest {}), 0)
+    return @count_setback()
+  }
 
   @update_phase(goal, position, settings.tolerance)
   @power = match edit @phase {
     :resting(_) => 0
-    :pushing(push) => soften(@power, push.rise(@power))
+    :pushing(push) => press(edit push, @power)
     :gliding(move) => soften(@power, move.glide.steer(goal, settings.top_speed))
   }
 
   none
 }
 
-fn Servo.is_resisted(self, position: Position) -> Bool {
-  match @phase {
+fn Phase.is_resisted(self, position: Position, known: Friction?) -> Bool {
+  match self {
     :resting(_) => false
-    :pushing(push) => push.is_resisted(position, @friction)
+    :pushing(push) => push.is_resisted(position, known)
     :gliding(move) => move.glide.is_resisted(friction_limit(move.sticking))
   }
 }
 
-fn Servo.give_way(edit self, position: Position) -> Resistance {
+fn Servo.count_setback(edit self) -> Resistance {
   // Resistance that's still there may be dirt and not a hand, so the friction is learned afresh.
   if @setbacks > 0 { @friction = none }
-  @rest(position)
   Resistance { earlier: replace(edit @setbacks, min(@setbacks + 1, max_setbacks)) }
 }
 
@@ -113,7 +129,12 @@ fn Servo.update_phase(edit self, goal: Goal, position: Position, tolerance: Tole
     }
     :gliding(move) => {
       if move.glide.is_over(goal) {
-        measured = Friction { sticking: move.sticking, sliding: move.glide.sliding_friction }
+        // A hand that helps a slider along can make its friction seem to be less than none.
+        measured = Friction {
+          sticking: move.sticking,
+          sliding: max(move.glide.sliding_friction, 0.0),
+        }
+
         @friction = learn(@friction, measured)
         @setbacks = 0
         @rest(position)
@@ -131,10 +152,30 @@ fn way_to_move(position: Position, goal: Goal, tolerance: Tolerance) -> Directio
   none
 }
 
+fn press(edit push: Push, power: Power) -> Power {
+  proved require 50.0 <= push.effort <= 650.0
+  claim 50.0 <= push.effort <= 655.0 and push.direction == (old push).direction
+  claim if push.direction == :up { result > 0 } else { result < 0 }
+  claim push.ticks_left(result) <= (old push).ticks_left(power) - 0.98
+
+  next = soften(power, push.rise(power))
+  prove push.along(next) >= push.along(power) + 40
+      or F64(push.along(next)) >= push.effort - 1.6 by {
+    cases push.direction
+  }
+
+  next
+}
+
 // Power can fall away at once, but only builds gradually.
 fn soften(before: Power, force: F64) -> Power {
-  claim if force >= 1.0 { result > 0 }
-  claim if force <= -1.0 { result < 0 }
+  claim if 1.0 <= force <= 1000.0 {
+    result > 0 and (F64(result) >= force - 1.5 or result >= before + 40)
+  }
+
+  claim if -1000.0 <= force <= -1.0 {
+    result < 0 and (F64(result) <= force + 1.5 or result <= before - 40)
+  }
 
   wanted = force.to_int_clamped(-max_power, max_power)
   wanted.clamp(min(before, 0) - max_power_rise, max(before, 0) + max_power_rise)

@@ -1,5 +1,5 @@
 import random
-import /simulation { Mechanics, Slider }
+import /simulation { Finger, Mechanics, Slider }
 
 type Rig { slider: Slider, servo: Servo }
 
@@ -67,6 +67,24 @@ test "a sticky slider starts much sooner once it's been learned" {
   }
 
   expect delays[0] > 90 and delays[1] < 40
+}
+
+test "a hand that helps a slider along doesn't teach it less friction than none" {
+  var rig = Rig {
+    slider: Slider(1000, Mechanics { sticking: 100.0, sliding: 80.0 }),
+    servo: Servo(),
+  }
+
+  _ = rig.seek(3000, 80)
+  for tick in 0..600 {
+    // Its pull builds to 40 more than the friction.
+    lead = 3.0 * rig.slider.speed + F64(min(tick, 120))
+    rig.slider.finger = Finger { position: rig.slider.position + lead, stiffness: 1.0 }
+    _ = rig.seek(3000, 1)
+    if rig.servo.is_resting() { break }
+  }
+
+  expect rig.servo.friction?.sliding == 0.0
 }
 
 test soften {

@@ -1,4 +1,5 @@
 import faders { Settings }
+import /simulation { Mechanics }
 import ./studio { Studio }
 
 test "sixteen sliders go to their own targets at once, and then fall silent" (seed: Int) {
@@ -92,4 +93,17 @@ test "a push is dropped if the mix comes back before the slider has moved" {
   studio.send(0, 1005)
   studio.run(300)
   expect studio.powered_ticks[0] == 10 and studio.distance(0, 1000) == 0.0
+}
+
+test "a slider that jams within tolerance of its target is switched off within 60 ms" (seed: Int) {
+  var studio = Studio(seed)
+  studio.send(0, 1500)
+  dirt = each(1488.0, 1494.0)
+  while studio.desk.sliders[0].position < dirt { studio.run(1) }
+  studio.desk.sliders[0].mechanics = Mechanics { sticking: 2000.0, sliding: 2000.0 }
+  studio.run(60)
+
+  powered = studio.powered_ticks[0]
+  studio.run(600)
+  expect studio.powered_ticks[0] == powered
 }

@@ -1,0 +1,41 @@
+// Why a glide that has stopped getting anywhere soon ends. None of this runs.
+
+part of glide
+
+// Loose limits, which keep its floats finite for the proofs.
+pub spec fn Glide.is_bounded(self) -> Bool {
+  @planned.position.abs() <= 5000.0
+    and -0.01 <= @planned.speed <= 16.01
+    and @observed.position.abs() <= 5000.0
+    and @observed.speed.abs() <= 2000.0
+    and -100.0 <= @load <= 1000.0
+    and -100.0 <= @sliding_friction <= 1001.0
+}
+
+pub spec fn Glide.distance_to(self, place: Position) -> F64 {
+  (@planned.position - @along(place)).abs()
+}
+
+// Where the plan would come to a halt, if it wanted no more speed.
+spec fn Glide.reach(self) -> F64 { @planned.position + 7.5 * @planned.speed }
+
+// If the mix stands still and the slider stays near this place, the plan can only go on this long.
+pub spec fn Glide.ticks_left(self, place: Position) -> F64 {
+  opaque
+
+  claim 1.0 <= result <= 745.0
+
+  room = @room(place)
+  if room < 1.0 { 1.0 } else if room < 745.0 { room } else { 745.0 }
+}
+
+spec fn Glide.room(self, place: Position) -> F64 { @along(place) + 432.0 - @reach() }
+
+proof fn counts_down(from: Glide, to: Glide, place: Position) {
+  require from.is_bounded(), to.is_bounded(), from.direction == to.direction
+  require to.reach() >= from.reach() + 0.999, from.distance_to(place) <= 308.0
+  claim to.ticks_left(place) <= from.ticks_left(place) - 0.98
+
+  prove 3.0 <= from.room(place) <= 741.0
+  prove to.room(place) <= from.room(place) - 0.99
+}
