@@ -3,8 +3,8 @@
 
 import ./faders { Driver, Position, Reading, SliderIndex, slider_count }
 import ./src/mix { stands_at }
-import ./src/physics { Course, is_coasting, is_watched, stops_or_slows }
-import ./src/rules { nears_rest }
+import ./src/physics { Course, is_coasting, is_seen_to_stop, is_watched, stops_or_slows }
+import ./src/rules { lands, nears_rest }
 
 // However long a slider coasts once its power is cut, it makes no edit.
 pub fn coasting_makes_no_edit(
@@ -75,6 +75,67 @@ pub fn arrived_slider_rests(
 
   prove driver.channel(slider).servo.is_resting()
   power == 0
+}
+
+// A slider that's resting away from the mix, with no hand on it, is powered toward it within 75 ms.
+pub fn stray_slider_sets_off(
+  edit driver: Driver,
+  slider: SliderIndex,
+  session: [[Reading; slider_count]],
+  place: Position,
+  target: Position,
+) -> Bool {
+  proved require session.size == 75 and (target - place).abs() > driver.settings.tolerance + 7
+  proved require stands_at(driver.targets(slider), target, driver.now, driver.now + 107)
+  proved require driver.channel(slider).servo.is_resting() and not driver.is_held(slider)
+  claim result
+
+  for at, readings in session {
+    invariant driver.now == old driver.now + at and driver.settings == old driver.settings
+    invariant driver.targets(slider) == (old driver).targets(slider)
+    invariant driver.channel(slider).servo.is_resting() and not driver.is_held(slider)
+    invariant driver.channel(slider).servo.ticks_to_land(place) <= 72.0 - 0.97 * F64(at)
+
+    spec before = driver.channel(slider).servo
+    power = driver.tick(readings)[slider].power
+    if driver.is_held(slider) or not is_near(driver, slider, place, 3) { return true }
+
+    spec after = driver.channel(slider)
+    prove after.target == target and after.target_ahead == target
+    if power != 0 { return (power > 0) == (target > place) }
+
+    prove lands(before, after.servo, after.position else 0)
+    proof stays_on_time(before.ticks_to_land(place), after.servo.ticks_to_land(place), 72.0, at)
+  }
+
+  false
+}
+
+// Once a slider has stood still for 65 ms after a move, moving it 13 counts starts a gesture.
+pub fn moved_slider_makes_edit(
+  edit driver: Driver,
+  slider: SliderIndex,
+  session: [[Reading; slider_count]],
+  place: Position,
+  moved: [Reading; slider_count],
+) -> Bool {
+  proved require session.size == 65 and driver.channel(slider).servo.power != 0
+  claim result
+
+  for at, readings in session {
+    invariant is_seen_to_stop(driver.channel(slider), place, at)
+
+    power = driver.tick(readings)[slider].power
+    if power != 0 or not is_near(driver, slider, place, 4) { return true }
+  }
+
+  // In the one tick when a hand lets go, the driver only takes a new anchor.
+  if driver.is_held(slider) and moved[slider].capacitance < driver.settings.touch_capacitance {
+    return true
+  }
+
+  response = driver.tick(moved)[slider]
+  is_near(driver, slider, place, 12) or response.hand_edit?.kind == :start
 }
 
 fn is_near(driver: Driver, slider: SliderIndex, place: Position, distance: Int) -> Bool {

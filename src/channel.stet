@@ -35,7 +35,7 @@ pub fn Channel.new() -> Channel { Channel {} }
 pub spec fn Channel.is_at(self, time: Int) -> Bool {
   not @track.is_ahead_of(time)
     and if @recorder.stroke.last() is some(latest) {
-      latest.time == time and @position == latest.position
+      latest.time == time and @position == latest.position and @hand.has_slider()
     } else {
       true
     }

@@ -53,3 +53,8 @@ pub spec fn stands_at(targets: [Target], position: Position, from: Int, to: Int)
     }
   }
 }
+
+pub proof fn ended_mix_stands_still(targets: [Target], last: Target, until: Int) {
+  require targets.last() == last
+  claim stands_at(targets, last.position, last.time, until)
+}

@@ -71,3 +71,24 @@ proof fn was_faster(places: [u32], at: Int, ago: Int) {
 
   if ago > 0 { was_faster(places, at, ago - 1) }
 }
+
+// What the driver knows once a slider has stood at this place for this many ticks since its power.
+pub spec fn is_seen_to_stop(channel: Channel, place: Position, ticks: Size) -> Bool {
+  if channel.recorder.is_recording() or (channel.servo.power != 0) != (ticks == 0) { return false }
+  if ticks == 0 { return true }
+
+  coast = channel.hand.coast
+  is_there(channel.position, place)
+    and is_there(channel.hand.anchor, place)
+    and (coast.is_over
+      or (is_there(coast.newer, place)
+        and if coast.older is none {
+          ticks == 32 - coast.ticks_to_skip
+        } else {
+          is_there(coast.older, place) and ticks == 64 - coast.ticks_to_skip
+        }))
+}
+
+spec fn is_there(position: Position?, place: Position) -> Bool {
+  position is some(counts) and (counts - place).abs() <= 4
+}

@@ -207,15 +207,25 @@ pub spec fn is_gentle(from: Servo, to: Servo) -> Bool {
 }
 
 // While the mix stands still, a move that has stopped getting anywhere comes a tick nearer its end.
+// So does the landing of a slider that stands still. proved.stet adds these ticks up.
 pub spec fn winds_down(before: Channel, after: Channel) -> Bool {
   position = after.position else return true
-  after.target != after.target_ahead or nears_rest(before.servo, after.servo, position)
+  (after.target != after.target_ahead or nears_rest(before.servo, after.servo, position))
+    and lands(before.servo, after.servo, position)
 }
 
 pub spec fn nears_rest(from: Servo, to: Servo, position: Position) -> Bool {
   every place: Position {
     if not from.is_resting() and not to.is_resting() and (place - position).abs() <= 12 {
       to.ticks_to_rest(place) <= from.ticks_to_rest(place) - 0.98
+    }
+  }
+}
+
+pub spec fn lands(from: Servo, to: Servo, position: Position) -> Bool {
+  every place: Position {
+    if from.is_resting() and to.landing_left() > 0 and (place - position).abs() <= 3 {
+      to.ticks_to_land(place) <= from.ticks_to_land(place) - 0.98
     }
   }
 }

@@ -1,9 +1,11 @@
 // Decides one motor's power. Each move is a push, a glide and a landing, and then the slider rests.
 
+part proofs/servo
+
 import ./friction { Friction, Push, friction_limit, is_plausible, learn, notice_speed }
 import ./glide { Direction, Glide }
 import ./hand { Setbacks, max_setbacks }
-import ./rules { is_gentle, nears_rest }
+import ./rules { is_gentle, lands, nears_rest }
 import ./settings { Settings, Tolerance }
 import ./track { Goal }
 import ./units { Position, Power, jitter, max_power, position_noise }
@@ -18,6 +20,16 @@ const average_ticks = 8.0
 data Rest { average_position: F64 = 0.0, landing_left: Size = landing_ticks }
 
 fn Rest.observe(edit self, position: Position) {
+  proved require @is_bounded()
+  claim @is_bounded()
+  claim every place: Position {
+    if (place - position).abs() <= 3 and @landing_left > 0 {
+      @ticks_left(place) <= (old self).ticks_left(place) - 0.98
+    }
+  } by {
+    counts_down(old self, self, position, place)
+  }
+
   // A push measures from the average, so the landing starts over while the slider is still moving.
   if (F64(position) - @average_position).abs() > F64(jitter) { @landing_left = landing_ticks }
   if @landing_left == landing_ticks { @average_position = F64(position) }
@@ -36,7 +48,7 @@ pub type Servo {
 }
   claim if @phase is :resting(_) { @power == 0 }
   claim is_plausible(@friction)
-  claim if @phase is :resting(rest) { rest.landing_left <= landing_ticks }
+  claim if @phase is :resting(rest) { rest.is_bounded() }
   claim if @phase is :pushing(push) { 50.0 <= push.effort <= 655.0 }
   claim if @phase is :gliding(move) { 60.0 <= move.sticking <= 660.0 and move.glide.is_bounded() }
 
@@ -45,26 +57,10 @@ pub fn Servo.new() -> Servo { Servo {} }
 // Whether the motor is off, with no move under way.
 pub fn Servo.is_resting(self) -> Bool { @phase is :resting(_) }
 
-// How long a slider that's resting still has to wait before its next move.
-pub spec fn Servo.landing_left(self) -> Int {
-  if @phase is :resting(rest) { rest.landing_left } else { 0 }
-}
-
-// If the mix stands still and the slider stays near this place, its move ends within this long.
-pub spec fn Servo.ticks_to_rest(self, place: Position) -> F64 {
-  opaque
-
-  claim 0.0 <= result <= 950.0
-
-  match @phase {
-    :resting(_) => 0.0
-    :pushing(push) => push.ticks_left(@power)
-    :gliding(move) => move.glide.ticks_left(place)
-  }
-}
-
 // Spends a tick with the motor off. Nothing is learned from a move that this cuts short.
 pub fn Servo.rest(edit self, position: Position) {
+  claim lands(old self, self, position)
+
   @power = 0
   if edit @phase is :resting(rest) { rest.observe(position) } else { @phase = :resting(Rest {}) }
 }
@@ -76,6 +72,7 @@ pub data Resistance { earlier: Setbacks }
 pub fn Servo.follow(edit self, goal: Goal, position: Position, settings: Settings) -> Resistance? {
   spec way = way_to_move(position, goal, settings.tolerance)
   claim is_gentle(old self, self)
+  claim lands(old self, self, position)
   claim if goal.now == goal.ahead { nears_rest(old self, self, position) }
   claim if (old self).is_resting() and @landing_left() == 0 {
     (@power > 0) == (way == :up)
