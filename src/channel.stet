@@ -33,7 +33,7 @@ pub fn Channel.new() -> Channel { Channel {} }
 
 // Whether its latest tick could have been at this time.
 pub spec fn Channel.is_at(self, time: Int) -> Bool {
-  not @track.is_ahead_of(time)
+  @track.is_at(time)
     and if @recorder.stroke.last() is some(latest) {
       latest.time == time and @position == latest.position and @hand.has_slider()
     } else {

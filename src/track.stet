@@ -30,15 +30,17 @@ pub type Track {
 
 pub fn Track.new() -> Track { Track {} }
 
-// Whether it has moved on to lines that begin after this time's goal.
-pub spec fn Track.is_ahead_of(self, time: Int) -> Bool {
-  (@current > 0 and @targets[@current].time > time)
-    or (@ahead > 0 and @targets[@ahead].time > time + lead_ticks)
+// Whether its cursors are where a goal for this time, and any targets added since, would leave
+// them.
+pub spec fn Track.is_at(self, time: Int) -> Bool {
+  (@current == 0 or @targets[@current].time <= time)
+    and (@ahead == 0 or @targets[@ahead].time <= time + lead_ticks)
+    and every at in min(@current, @ahead) + 1..@targets.size { @targets[at].time > time }
 }
 
 pub fn Track.add(edit self, target: Target, now: Tick) fails OutOfOrder {
-  proved require not @is_ahead_of(now)
-  claim not @is_ahead_of(now)
+  proved require @is_at(now)
+  claim @is_at(now)
   claim fails == is_too_early(old @targets, target)
   claim if fails { self == old self } else { is_extended(old @targets, @targets, target, now) }
 
@@ -67,8 +69,8 @@ pub fn Track.clear(edit self) {
 
 // Returns none if there are no targets.
 pub fn Track.goal(edit self, now: Tick) -> Goal? {
-  proved require not @is_ahead_of(now)
-  claim not @is_ahead_of(now)
+  proved require @is_at(now - 1)
+  claim @is_at(now)
   claim @targets == old @targets
   claim is_on_mix(@targets, now, result?.now)
   claim is_on_mix(@targets, now + lead_ticks, result?.ahead)
@@ -83,11 +85,18 @@ pub fn Track.goal(edit self, now: Tick) -> Goal? {
 fn position_at(targets: [Target], edit cursor: Size, time: Int) -> Position {
   require cursor < targets.size
   proved require is_in_order(targets) and (cursor == 0 or targets[cursor].time <= time)
+  proved require every at in cursor + 1..targets.size { targets[at].time >= time - lead_ticks }
   claim cursor < targets.size
+  claim every at in cursor + 1..targets.size { targets[at].time > time }
+  claim cursor <= old cursor + 33  // So a tick takes no longer for a longer mix.
   claim cursor == 0 or targets[cursor].time <= time
   claim is_on_mix(targets, time, result)
 
-  while cursor + 1 < targets.size and targets[cursor + 1].time <= time { cursor += 1 }
+  while cursor + 1 < targets.size and targets[cursor + 1].time <= time {
+    invariant cursor == old cursor or targets[cursor].time >= time - 33 + cursor - old cursor
+
+    cursor += 1
+  }
 
   from = targets[cursor]
   to = targets.get(cursor + 1) else return from.position
