@@ -79,7 +79,6 @@ pub fn Push.rise(edit self, power: Power) -> F64 {
     counts_down(old self, self, power, next)
   }
 
-  prove (F64(power) * @direction.sign - F64(@along(power))).abs() <= 0.01 by { cases @direction }
   if F64(power) * @direction.sign > @effort - push_rise { @effort += push_rise }
   @effort * @direction.sign
 }

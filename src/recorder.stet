@@ -62,11 +62,6 @@ spec fn passes_near(from: Point, to: Point, point: Point) -> Bool {
   error.abs() <= 8 * run
 }
 
-proof fn covered_point_is_near(line: Line, end: Point, point: Point) {
-  require end.time > line.from.time, line.can_end_at(end), line.covers(point)
-  claim passes_near(line.from, end, point)
-}
-
 pub spec fn is_straight(stroke: [Point]) -> Bool {
   every point in stroke { passes_near(stroke[0], stroke[stroke.size - 1], point) }
 }
@@ -101,10 +96,6 @@ pub fn Recorder.record(edit self, before: Point, point: Point) -> HandEdit? {
   claim never panics
 
   if edit @line is some(line) and line.can_end_at(point) {
-    prove every at in 1..@stroke.size { passes_near(line.from, point, @stroke[at]) } by {
-      covered_point_is_near(line, point, @stroke[at])
-    }
-
     line.pass_near(point)
     @stroke = proof_only(@stroke + [point])
     return none

@@ -156,10 +156,7 @@ fn press(edit push: Push, power: Power) -> Power {
   claim push.ticks_left(result) <= (old push).ticks_left(power) - 0.98
 
   next = soften(power, push.rise(power))
-  prove push.along(next) >= push.along(power) + 40
-      or F64(push.along(next)) >= push.effort - 1.6 by {
-    cases push.direction
-  }
+  prove push.along(next) >= push.along(power) + 40 or F64(push.along(next)) >= push.effort - 1.6
 
   next
 }
