@@ -6,7 +6,7 @@ must only panic explicitly
 
 import ./src/channel { Channel }
 import ./src/friction
-import ./src/mix { is_extended, is_too_early }
+import ./src/mix { is_extended, is_on_mix, is_too_early }
 import ./src/recorder
 import ./src/rules { keeps_rules }
 import ./src/settings
@@ -85,6 +85,12 @@ pub fn Driver.tick(edit self, readings: [Reading; slider_count]) -> [Response; s
     spec before = (old @channels)[slider]
     spec after = @channels[slider]
     keeps_rules(before, after, @now, readings[slider], @settings, result[slider])
+  }
+
+  claim every slider in 0..slider_count {
+    is_on_mix(@targets(slider), @now, @mix_position(slider))
+      and @position(slider) == @channels[slider].position
+      and @is_held(slider) == (@channels[slider].hand.hold_left > 0)
   }
 
   // Each tick has its own time for edits, so a slider's edits have strictly increasing times.
