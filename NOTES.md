@@ -1,7 +1,8 @@
 # Notes
 
 ## Open questions
-- SPEC.md gives no hardware. This assumes a 1 ms tick, a 12-bit position over 100 mm with up to 4 counts of noise, and a motor that takes a signed power in thousandths. Real sliders would need the constants in src/glide.stet, src/friction.stet and src/hand.stet checked.
+- SPEC.md gives no hardware. This assumes a 1 ms tick, a 12-bit position over 100 mm with up to 4 counts of noise, and a motor that takes a signed power in thousandths. Real sliders would need the constants in src/glide.stet, src/friction.stet, src/coast.stet and src/hand.stet checked.
+- How quiet is quiet? SPEC.md gives no figure, so tests/quiet.tests holds the driver to what it does today. A slow fade can start a motor six or seven times a second, which someone should listen to. A wider tolerance makes fewer, longer steps.
 - Should holding a slider still against the mix count as an edit? Here it doesn't, since it was the motor that put the slider there. A host that wants it can watch `is_held`.
 - Should a slider go back to the mix when the hand leaves? Here it does. For latch mode, a host calls `clear_targets` when a gesture starts.
 
@@ -19,7 +20,7 @@
 - A movement of 8 counts or fewer may be noise, and doesn't start a gesture.
 - A slider wakes when it reads more than 4 counts outside its tolerance, so it may rest up to 8 outside it. It doesn't wake if the mix will reach it within 32 ms.
 - A fade that's slower than about 10 mm a second is followed in steps of about half a millimeter.
-- A hand keeps a slider for 50 ms after a touch, or for 500 ms after any movement or resistance with no touch. Each resisted move in a row doubles that, up to 4 s.
+- A hand keeps a slider for 50 ms after a touch, or for 500 ms after any movement or resistance with no touch. Each resisted move in a row doubles that, up to 4 s, until a move finishes.
 - A gloved hand that keeps still is only found by pressing on it, by up to a millimeter. So a slower fade takes longer to find it.
-- Friction is learned only from moves that finish. After two resisted moves in a row it's forgotten, in case the slider has got dirty.
+- Friction is learned only from moves that finish, and never as less than none. After two resisted moves in a row it's forgotten, in case the slider has got dirty.
 - A slider that doesn't come loose under 65% power counts as held.
