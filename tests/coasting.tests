@@ -79,6 +79,13 @@ test "a hand that takes over a moving slider is recorded without having to stop 
 
   studio.grab(0)
   hand_speed = each(-5, 1, 6, 12)
-  studio.drag(0, hand_speed * 110, 110)
+  studio.drag(0, hand_speed * 97, 97)
+
+  // The hand's own braking can add a third span to the wait. After that, the next 9 counts are its.
+  waited_at = studio.driver.position(0) else panic("it has been read")
+  while studio.driver.position(0) is some(position) and (position - waited_at).abs() <= 8 {
+    studio.drag(0, hand_speed, 1)
+  }
+
   expect studio.edits[0].first()?.kind == :start
 }
