@@ -43,9 +43,8 @@ pub spec fn is_plausible(known: Friction?) -> Bool {
 }
 
 pub fn learn(known: Friction?, measured: Friction) -> Friction {
-  proved require is_plausible(known)
-  proved require 60.0 <= measured.sticking <= 660.0 and 0.0 <= measured.sliding <= 1001.0
-  claim is_plausible(result)
+  spec is_measurable = 60.0 <= measured.sticking <= 660.0 and 0.0 <= measured.sliding <= 1001.0
+  claim if is_plausible(known) and is_measurable { is_plausible(result) }
 
   before = known else return measured
   Friction {
@@ -67,12 +66,15 @@ pub fn Push.new(origin: F64, direction: Direction, known: Friction?) -> Push {
 
 // Returns the force for the next tick. It only rises once the motor's power has caught up with it.
 pub fn Push.rise(edit self, power: Power) -> F64 {
-  proved require 50.0 <= @effort <= 650.0
-  claim 50.0 <= @effort <= 655.0
-  claim if @direction == :up { 49.0 <= result <= 656.0 and result >= @effort - 0.01 }
-  claim if @direction == :down { -656.0 <= result <= -49.0 and result <= 0.01 - @effort }
+  spec may_rise = 50.0 <= old @effort <= 650.0
+  claim if may_rise { 50.0 <= @effort <= 655.0 }
+  claim if may_rise and @direction == :up { 49.0 <= result <= 656.0 and result >= @effort - 0.01 }
+  claim if may_rise and @direction == :down {
+    -656.0 <= result <= -49.0 and result <= 0.01 - @effort
+  }
+
   claim every next: Power {
-    if @along(next) >= @along(power) + 40 or F64(@along(next)) >= @effort - 1.6 {
+    if may_rise and (@along(next) >= @along(power) + 40 or F64(@along(next)) >= @effort - 1.6) {
       @ticks_left(next) <= (old self).ticks_left(power) - 0.98
     }
   } by {

@@ -76,6 +76,8 @@ pub fn Glide.new(
   speed: F64,
   sliding_friction: F64,
 ) -> Glide {
+  claim if 0.0 <= speed <= 16.0 and -100.0 <= sliding_friction <= 1000.0 { result.is_on_track() }
+
   motion = Motion { position: F64(position) * direction.sign, speed }
   Glide { direction, planned: motion, observed: motion, load: sliding_friction, sliding_friction }
 }
@@ -86,7 +88,7 @@ fn Glide.along(self, value: Int) -> F64 { F64(value) * @direction.sign }
 pub fn Glide.observe(edit self, position: Position, power: Power) {
   // A surprise that left the plan any further from the slider would have shown in the load.
   claim if (old self).is_bounded() and not @is_resisted(1000.0) {
-    @is_bounded() and every place: Position {
+    @is_on_track() and every place: Position {
       if (place - position).abs() <= 12 { @distance_to(place) <= 308.0 }
     }
   }
@@ -108,11 +110,11 @@ pub fn Glide.observe(edit self, position: Position, power: Power) {
 
 // Plans the next tick, and returns the force for it, toward higher positions.
 pub fn Glide.steer(edit self, goal: Goal, top_speed: Speed) -> F64 {
-  proved require @is_bounded() and @planned.position.abs() <= 4500.0
-  claim @is_bounded()
-  claim if goal.now == goal.ahead { @reach() >= (old self).reach() + 0.999 }
+  spec is_on_track = (old self).is_on_track()
+  claim if is_on_track { @is_bounded() }
+  claim if is_on_track and goal.now == goal.ahead { @reach() >= (old self).reach() + 0.999 }
   claim every place: Position {
-    if goal.now == goal.ahead and (old self).distance_to(place) <= 308.0 {
+    if is_on_track and goal.now == goal.ahead and (old self).distance_to(place) <= 308.0 {
       @ticks_left(place) <= (old self).ticks_left(place) - 0.98
     }
   } by {

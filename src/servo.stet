@@ -20,10 +20,9 @@ const average_ticks = 8.0
 data Rest { average_position: F64 = 0.0, landing_left: Size = landing_ticks }
 
 fn Rest.observe(edit self, position: Position) {
-  proved require @is_bounded()
-  claim @is_bounded()
+  claim if (old self).is_bounded() { @is_bounded() }
   claim every place: Position {
-    if (place - position).abs() <= 3 and @landing_left > 0 {
+    if (old self).is_bounded() and (place - position).abs() <= 3 and @landing_left > 0 {
       @ticks_left(place) <= (old self).ticks_left(place) - 0.98
     }
   } by {
@@ -111,6 +110,18 @@ fn Servo.count_setback(edit self) -> Resistance {
 }
 
 fn Servo.update_phase(edit self, goal: Goal, position: Position, tolerance: Tolerance) {
+  claim lands(old self, self, position)
+  claim match (old @phase, @phase) {
+    (:resting(_), :resting(_)) =>
+      @landing_left() > 0 or way_to_move(position, goal, tolerance) is none
+    (:resting(_), :pushing(push)) => (old self).landing_left() <= 1
+      and push.effort <= 650.0
+      and way_to_move(position, goal, tolerance) == push.direction
+    (:pushing(_), :gliding(move)) => move.glide.is_on_track()
+    (_, :resting(_)) => @landing_left() == landing_ticks
+    else => identical(self, old self)
+  }
+
   match edit @phase {
     :resting(rest) => {
       rest.observe(position)
@@ -150,13 +161,17 @@ fn way_to_move(position: Position, goal: Goal, tolerance: Tolerance) -> Directio
 }
 
 fn press(edit push: Push, power: Power) -> Power {
-  proved require 50.0 <= push.effort <= 650.0
-  claim 50.0 <= push.effort <= 655.0 and push.direction == (old push).direction
-  claim if push.direction == :up { result > 0 } else { result < 0 }
-  claim push.ticks_left(result) <= (old push).ticks_left(power) - 0.98
+  spec may_rise = 50.0 <= (old push).effort <= 650.0
+  claim push.direction == (old push).direction
+  claim if may_rise { 50.0 <= push.effort <= 655.0 and push.along(result) > 0 }
+  claim if may_rise {
+    push.ticks_left(result) <= (old push).ticks_left(power) - 0.98
+  }
 
   next = soften(power, push.rise(power))
-  prove push.along(next) >= push.along(power) + 40 or F64(push.along(next)) >= push.effort - 1.6
+  prove if may_rise {
+    push.along(next) >= push.along(power) + 40 or F64(push.along(next)) >= push.effort - 1.6
+  }
 
   next
 }

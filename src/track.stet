@@ -24,8 +24,7 @@ pub type Track {
   pub readonly targets: List<Target> = [],
   current: Size = 0,  // The targets that begin the lines that the goal's two times are on.
   ahead: Size = 0,
-}
-  claim max(@current, @ahead) < max(@targets.size, 1)
+} where max(current, ahead) < max(targets.size, 1)
   claim is_in_order(@targets)
 
 pub fn Track.new() -> Track { Track {} }

@@ -12,6 +12,11 @@ pub spec fn Glide.is_bounded(self) -> Bool {
     and -100.0 <= @sliding_friction <= 1001.0
 }
 
+// Whether there's room within those limits for the plan's next step.
+pub spec fn Glide.is_on_track(self) -> Bool {
+  @is_bounded() and -4500.0 <= @planned.position <= 4500.0
+}
+
 pub spec fn Glide.distance_to(self, place: Position) -> F64 {
   (@planned.position - @along(place)).abs()
 }
