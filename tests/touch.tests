@@ -53,3 +53,18 @@ test "a hand that only hovers doesn't stop a slider" {
 
   expect studio.distance(0, 2000) <= 12.0
 }
+
+test "a slow drag is recorded from its beginning, though the touch keeps dropping out" {
+  period = each(2, 10, 40)
+  var studio = Studio(1)
+  studio.run(100)
+  studio.grab(0, stiffness: 50.0)
+  for now in 0..1000 {
+    if edit studio.desk.sliders[0].finger is some(finger) { finger.position += 0.1 }
+    var readings = studio.desk.read()
+    if now % period == period - 1 { readings[0].capacitance = 400 }
+    studio.tick(readings)
+  }
+
+  expect studio.edits[0].first() is some(start) and (start.position - 1000).abs() <= 4
+}
