@@ -3,7 +3,9 @@
 
 import ./faders { Driver, Position, Reading, SliderIndex, slider_count }
 import ./src/mix { stands_at }
-import ./src/physics { Course, is_coasting, is_seen_to_stop, is_watched, stops_or_slows }
+import ./src/physics {
+  Course, is_coasting, is_left_at, is_seen_to_stop, is_watched, stops_or_slows,
+}
 import ./src/rules { lands, nears_rest }
 
 // However long a slider coasts once its power is cut, it makes no edit.
@@ -111,13 +113,14 @@ pub fn stray_slider_sets_off(
   false
 }
 
-// Once a slider has stood still for 65 ms after a move, moving it 13 counts starts a gesture.
+// Once a slider has stood still for 65 ms after a move, it can't be moved 13 counts without a
+// gesture, however slowly that's done and whatever the touch sensor says.
 pub fn moved_slider_makes_edit(
   edit driver: Driver,
   slider: SliderIndex,
   session: [[Reading; slider_count]],
   place: Position,
-  moved: [Reading; slider_count],
+  later: [[Reading; slider_count]],
 ) -> Bool {
   proved require session.size == 65 and driver.channel(slider).servo.power != 0
   claim result
@@ -129,13 +132,20 @@ pub fn moved_slider_makes_edit(
     if power != 0 or not is_near(driver, slider, place, 4) { return true }
   }
 
-  // In the one tick when a hand lets go, the driver only takes a new anchor.
-  if driver.is_held(slider) and moved[slider].capacitance < driver.settings.touch_capacitance {
-    return true
+  for readings in later {
+    invariant is_left_at(driver.channel(slider), place)
+
+    was_held = driver.is_held(slider)
+    response = driver.tick(readings)[slider]
+    if response.hand_edit?.kind == :start { return true }
+
+    // When a hold ends, the driver measures afresh from where the hand left the slider.
+    if was_held and not driver.is_held(slider) { return true }
+    if not is_near(driver, slider, place, 12) { return false }
+    if response.power != 0 { return true }
   }
 
-  response = driver.tick(moved)[slider]
-  is_near(driver, slider, place, 12) or response.hand_edit?.kind == :start
+  true
 }
 
 fn is_near(driver: Driver, slider: SliderIndex, place: Position, distance: Int) -> Bool {

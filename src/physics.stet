@@ -79,6 +79,7 @@ pub spec fn is_seen_to_stop(channel: Channel, place: Position, ticks: Size) -> B
 
   coast = channel.hand.coast
   is_there(channel.position, place)
+    and (not channel.hand.has_slider() or channel.servo.is_resting())
     and is_there(channel.hand.anchor, place)
     and (coast.is_over
       or (is_there(coast.newer, place)
@@ -87,6 +88,16 @@ pub spec fn is_seen_to_stop(channel: Channel, place: Position, ticks: Size) -> B
         } else {
           is_there(coast.older, place) and ticks == 64 - coast.ticks_to_skip
         }))
+}
+
+// Whether the driver is watching for a hand to move a slider from this place.
+pub spec fn is_left_at(channel: Channel, place: Position) -> Bool {
+  not channel.recorder.is_recording()
+    and channel.servo.power == 0
+    and channel.position is not none
+    and channel.hand.coast.is_over
+    and is_there(channel.hand.anchor, place)
+    and (not channel.hand.has_slider() or channel.servo.is_resting())
 }
 
 spec fn is_there(position: Position?, place: Position) -> Bool {

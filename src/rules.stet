@@ -43,7 +43,7 @@ pub spec fn uses_inputs(before: Channel, after: Channel, reading: Reading, now: 
 // A slider known to be touched, by its sensor or in any other way, gets no motor power.
 pub spec fn obeys_touch(after: Channel, response: Response, is_sensed: Bool) -> Bool {
   if is_sensed or after.hand.has_slider() {
-    after.hand.has_slider() and response.power == 0
+    after.hand.has_slider() and after.servo.is_resting() and response.power == 0
   } else {
     true
   }
