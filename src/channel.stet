@@ -69,11 +69,12 @@ pub fn Channel.tick(edit self, now: Tick, reading: Reading, settings: Settings) 
   @target_ahead = proof_only(goal?.ahead)
   previous = @position
   @position = @filter.add(reading.position)
-  @hand.sense_touch(reading.capacitance, @position else reading.position, settings)
+  is_recording = @recorder.is_recording()
+  @hand.sense_touch(reading.capacitance, @position else reading.position, is_recording, settings)
   position = @position else return Response {}
 
   moved_from = @hand.sense_movement(position, @servo.power)
-  gesture_from = if @recorder.is_recording() {
+  gesture_from = if is_recording {
     previous else panic("a gesture has an earlier position")
   } else {
     moved_from

@@ -27,7 +27,13 @@ pub fn Hand.new() -> Hand { Hand {} }
 pub fn Hand.has_slider(self) -> Bool { @hold_left > 0 }
 
 // Starts a tick. A touch counts from its first reading, with no filter to wait for.
-pub fn Hand.sense_touch(edit self, capacitance: u16, position: Position, settings: Settings) {
+pub fn Hand.sense_touch(
+  edit self,
+  capacitance: u16,
+  position: Position,
+  is_recording: Bool,
+  settings: Settings,
+) {
   was_touching = @is_touching
   @is_touching = capacitance >= settings.touch_capacitance
     or (was_touching and capacitance > settings.release_capacitance)
@@ -38,8 +44,9 @@ pub fn Hand.sense_touch(edit self, capacitance: u16, position: Position, setting
     @hold_left -= 1
 
     // The hand may have stopped just under `jitter` from the anchor. Noise would then carry the
-    // reading over it, long after the hand had gone.
-    if was_touching or @hold_left == 0 { @anchor = position }
+    // reading over it, long after the hand had gone. But a touch may only have dropped out, so a
+    // movement that isn't in a gesture yet goes on counting until the hold ends.
+    if (was_touching and is_recording) or @hold_left == 0 { @anchor = position }
   }
 }
 

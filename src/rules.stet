@@ -82,7 +82,8 @@ spec fn is_moved_by_hand(before: Channel, after: Channel) -> Bool {
 
 // Whether the motor may still be moving a slider, or a hand is letting go of it in this tick.
 spec fn is_being_left(before: Channel, after: Channel) -> Bool {
-  is_let_go = not after.hand.is_touching and (before.hand.is_touching or before.hand.hold_left == 1)
+  was_recorded = before.hand.is_touching and before.recorder.is_recording()
+  is_let_go = not after.hand.is_touching and (was_recorded or before.hand.hold_left == 1)
   before.servo.power != 0 or not before.hand.coast.is_over or is_let_go
 }
 
