@@ -149,3 +149,12 @@ test "lone spikes during a glide aren't mistaken for a hand" (seed: Int) {
 
   expect studio.distance(0, 4000) <= 12.0
 }
+
+test "a gloved hand that holds a slider half a millimeter from the mix isn't tugged at for ever" {
+  var studio = Studio.learned(1)
+  for slider in 0..16 { studio.grab(slider, is_gloved: true) }
+  studio.starts = [0; 16]
+  studio.send_all(526)
+  studio.run(3000)
+  expect studio.starts.all(starts => starts <= 3)
+}
