@@ -158,3 +158,17 @@ test "a gloved hand that holds a slider half a millimeter from the mix isn't tug
   studio.run(3000)
   expect studio.starts.all(starts => starts <= 3)
 }
+
+// The waits leave room for three tries. A soft hand can let a move or two finish before it's found.
+test "a still gloved hand hears only a few motor starts, wherever the mix stands" (seed: Int) {
+  var studio = Studio.learned(seed), rng = random.new(seed)
+  for slider in 0..16 {
+    studio.grab(slider, is_gloved: true, stiffness: 3.0 * F64(16).pow(rng.float()))
+    reach = [40, 100, 500][rng.below(3)]
+    studio.send(slider, 500 + rng.below(2 * reach + 1) - reach)
+  }
+
+  studio.starts = [0; 16]
+  studio.run(2000)
+  for slider, starts in studio.starts { expect starts <= 8 and studio.edits[slider].is_empty() }
+}
