@@ -22,5 +22,6 @@
 - A fade that's slower than about 10 mm a second is followed in steps of about half a millimeter.
 - A hand keeps a slider for 50 ms after a touch, or for 500 ms after any movement or resistance with no touch. Each resisted move in a row doubles that, up to 4 s, until a move finishes.
 - A gloved hand that keeps still is only found by pressing on it, by up to a millimeter. So a slower fade takes longer to find it.
+- A slider that goes back by more than 8 counts as it lands has been resisted, and its move doesn't count as finished.
 - Friction is learned only from moves that finish, and never as less than none. After two resisted moves in a row it's forgotten, in case the slider has got dirty.
 - A slider that doesn't come loose under 65% power counts as held.

@@ -26,7 +26,7 @@ pub type Channel {
   pub readonly recorder: Recorder = Recorder(),
 }
   claim if @recorder.is_recording() { @servo.power == 0 and @hand.coast.is_over }
-  claim if @position is none { @servo.is_resting() and not @recorder.is_recording() }
+  claim if @position is none { @servo.is_idle() and not @recorder.is_recording() }
   claim is_filtered(@filter.readings, @position)
 
 pub fn Channel.new() -> Channel { Channel {} }

@@ -60,7 +60,7 @@ fn Motion.advance(edit self, acceleration: F64) {
 
 // Its positions, speeds and forces are all measured along its direction.
 pub type Glide {
-  direction: Direction,
+  pub readonly direction: Direction,
   planned: Motion,
   observed: Motion,
   load: F64,  // The observed force of all that holds the slider back.

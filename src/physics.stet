@@ -79,7 +79,7 @@ pub spec fn is_seen_to_stop(channel: Channel, place: Position, ticks: Size) -> B
 
   coast = channel.hand.coast
   is_there(channel.position, place)
-    and (not channel.hand.has_slider() or channel.servo.is_resting())
+    and (not channel.hand.has_slider() or channel.servo.is_idle())
     and is_there(channel.hand.anchor, place)
     and (coast.is_over
       or (is_there(coast.newer, place)
@@ -97,7 +97,7 @@ pub spec fn is_left_at(channel: Channel, place: Position) -> Bool {
     and channel.position is not none
     and channel.hand.coast.is_over
     and is_there(channel.hand.anchor, place)
-    and (not channel.hand.has_slider() or channel.servo.is_resting())
+    and (not channel.hand.has_slider() or channel.servo.is_idle())
 }
 
 spec fn is_there(position: Position?, place: Position) -> Bool {

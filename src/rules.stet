@@ -43,7 +43,7 @@ pub spec fn uses_inputs(before: Channel, after: Channel, reading: Reading, now: 
 // A slider known to be touched, by its sensor or in any other way, gets no motor power.
 pub spec fn obeys_touch(after: Channel, response: Response, is_sensed: Bool) -> Bool {
   if is_sensed or after.hand.has_slider() {
-    after.hand.has_slider() and after.servo.is_resting() and response.power == 0
+    after.hand.has_slider() and after.servo.is_idle() and response.power == 0
   } else {
     true
   }
@@ -65,10 +65,11 @@ pub spec fn gives_back(
     and (after.hand.hold_left == hold or (hold == 0 and gives_way(before, after)))
 }
 
-// A resisted move ends, and the slider is left alone for longer with each one in a row.
+// A resisted move, or its landing, ends, and the slider is left alone for longer with each one in a
+// row.
 spec fn gives_way(before: Channel, after: Channel) -> Bool {
-  not before.servo.is_resting()
-    and after.servo.is_resting()
+  not before.servo.is_idle()
+    and after.servo.is_idle()
     and after.hand.hold_left == [500, 1000, 2000, 4000][before.servo.setbacks]
     and after.servo.setbacks == min(before.servo.setbacks + 1, 3)
 }

@@ -17,7 +17,20 @@ const max_power_rise = 40
 const landing_ticks = 24
 const average_ticks = 8.0
 
-data Rest { average_position: F64 = 0.0, landing_left: Size = landing_ticks }
+// Where a glide ended, and the friction that's known if the slider stays there through its landing.
+data Arrival { position: Position, direction: Direction, friction: Friction }
+
+// Friction can stop a slider but can't turn it around, so one that goes back was pressing on a
+// hand.
+fn Arrival.is_undone(self, position: Position) -> Bool {
+  F64(@position - position) * @direction.sign > F64(jitter)
+}
+
+data Rest {
+  average_position: F64 = 0.0,
+  landing_left: Size = landing_ticks,
+  arrival: Arrival? = none,
+}
 
 fn Rest.observe(edit self, position: Position) {
   claim if (old self).is_bounded() { @is_bounded() }
@@ -47,7 +60,7 @@ pub type Servo {
 }
   claim if @phase is :resting(_) { @power == 0 }
   claim is_plausible(@friction)
-  claim if @phase is :resting(rest) { rest.is_bounded() }
+  claim if @phase is :resting(rest) { rest.is_bounded() and is_plausible(rest.arrival?.friction) }
   claim if @phase is :pushing(push) { 50.0 <= push.effort <= 655.0 }
   claim if @phase is :gliding(move) { 60.0 <= move.sticking <= 660.0 and move.glide.is_bounded() }
 
@@ -61,7 +74,16 @@ pub fn Servo.rest(edit self, position: Position) {
   claim lands(old self, self, position)
 
   @power = 0
-  if edit @phase is :resting(rest) { rest.observe(position) } else { @phase = :resting(Rest {}) }
+  @phase.cut_short(position)
+}
+
+fn Phase.cut_short(edit self, position: Position) {
+  if edit self is :resting(rest) {
+    rest.arrival = none
+    rest.observe(position)
+  } else {
+    self = :resting(Rest {})
+  }
 }
 
 // A move met resistance, after this many others in a row had.
@@ -73,7 +95,7 @@ pub fn Servo.follow(edit self, goal: Goal, position: Position, settings: Setting
   claim is_gentle(old self, self)
   claim lands(old self, self, position)
   claim if goal.now == goal.ahead { nears_rest(old self, self, position) }
-  claim if (old self).is_resting() and @landing_left() == 0 {
+  claim if (old self).is_resting() and @landing_left() == 0 and result is none {
     (@power > 0) == (way == :up)
       and (@power < 0) == (way == :down)
       and @is_resting() == (way is none)
@@ -81,7 +103,8 @@ pub fn Servo.follow(edit self, goal: Goal, position: Position, settings: Setting
 
   if edit @phase is :gliding(move) { move.glide.observe(position, @power) }
   if @phase.is_resisted(position, @friction) {
-    (@phase, @power) = (:resting(Rest {}), 0)
+    @power = 0
+    @phase.cut_short(position)
     return @count_setback()
   }
 
@@ -97,7 +120,7 @@ pub fn Servo.follow(edit self, goal: Goal, position: Position, settings: Setting
 
 fn Phase.is_resisted(self, position: Position, known: Friction?) -> Bool {
   match self {
-    :resting(_) => false
+    :resting(rest) => rest.arrival is some(arrival) and arrival.is_undone(position)
     :pushing(push) => push.is_resisted(position, known)
     :gliding(move) => move.glide.is_resisted(friction_limit(move.sticking))
   }
@@ -125,7 +148,10 @@ fn Servo.update_phase(edit self, goal: Goal, position: Position, tolerance: Tole
   match edit @phase {
     :resting(rest) => {
       rest.observe(position)
-      if rest.landing_left == 0 and way_to_move(position, goal, tolerance) is some(direction) {
+      if rest.landing_left > 0 { return }
+
+      if rest.arrival.take() is some(arrival) { (@friction, @setbacks) = (arrival.friction, 0) }
+      if way_to_move(position, goal, tolerance) is some(direction) {
         @phase = :pushing(Push(rest.average_position, direction, @friction))
       }
     }
@@ -143,9 +169,9 @@ fn Servo.update_phase(edit self, goal: Goal, position: Position, tolerance: Tole
           sliding: max(move.glide.sliding_friction, 0.0),
         }
 
-        @friction = learn(@friction, measured)
-        @setbacks = 0
-        @rest(position)
+        friction = learn(@friction, measured)
+        arrival = Arrival { position, direction: move.glide.direction, friction }
+        (@phase, @power) = (:resting(Rest { arrival }), 0)
       }
     }
   }

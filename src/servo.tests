@@ -84,6 +84,8 @@ test "a hand that helps a slider along doesn't teach it less friction than none"
     if rig.servo.is_resting() { break }
   }
 
+  rig.slider.finger = none
+  _ = rig.seek(3000, 100)
   expect rig.servo.friction?.sliding == 0.0
 }
 

@@ -2,6 +2,9 @@
 
 part of servo
 
+// Whether it's resting, and isn't waiting to see if the slider stays where a glide left it.
+pub spec fn Servo.is_idle(self) -> Bool { @phase is :resting(rest) and rest.arrival is none }
+
 // How long a slider that's resting still has to wait before its next move.
 pub spec fn Servo.landing_left(self) -> Int {
   if @phase is :resting(rest) { rest.landing_left } else { 0 }
