@@ -35,6 +35,16 @@ test "a hand that only stops a slider makes no edit, however the motor tugs at i
   expect studio.edits.all(edits => edits.is_empty())
 }
 
+test "a relaxed finger that keeps still makes no edit when it springs back" {
+  var studio = Studio(1, Settings { top_speed: 16 })
+  studio.desk.sliders[0].mechanics = Mechanics { sticking: 90.0, sliding: 80.0, inertia: 350.0 }
+  studio.send(0, 4000)
+  studio.run(150)
+  studio.grab(0, is_gloved: each(false, true), stiffness: 0.9)
+  studio.run(400)
+  expect studio.edits[0].is_empty()
+}
+
 test "a gesture comes back as a few edits, and replaying them retraces it" (
   seed: Int,
   is_gloved: Bool,
