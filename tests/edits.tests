@@ -1,6 +1,6 @@
 import faders { Settings, Speed, Target }
 import random
-import /simulation { Mechanics }
+import /simulation { Desk, Mechanics }
 import ./studio { Studio }
 
 test "a slider that's brushed at top speed coasts a long way, and makes no edit" {
@@ -43,6 +43,31 @@ test "a relaxed finger that keeps still makes no edit when it springs back" {
   studio.grab(0, is_gloved: each(false, true), stiffness: 0.9)
   studio.run(400)
   expect studio.edits[0].is_empty()
+}
+
+// The seeds are fixed because of the limit in NOTES.md: about once in 25,000 times, one of the
+// softer fingers only just overcomes the friction, and takes longer than the wait to get going.
+test "no finger that keeps still makes an edit, however soft, and whatever move it meets" {
+  (seed, top_speed) = (each(0..30), each(6, 16))
+  var studio = Studio(seed, Settings { top_speed }), rng = random.new(seed)
+  studio.desk = Desk(seed, 2000)
+  for slider in 0..16 {
+    reach = [300, 2000][rng.below(2)]
+    studio.send(slider, 2000, after: 0)
+    studio.send(
+      slider,
+      2000 + rng.below(2 * reach + 1) - reach,
+      1 + rng.below([1, 2000][rng.below(2)]),
+    )
+  }
+
+  studio.run(100 + rng.below(100))
+  for slider in 0..16 {
+    studio.grab(slider, rng.chance(0.5), [0.5, 0.7, 1.0, 1.4, 3.0, 50.0][rng.below(6)])
+  }
+
+  studio.run(1500)
+  expect studio.edits.all(edits => edits.is_empty())
 }
 
 test "a gesture comes back as a few edits, and replaying them retraces it" (
