@@ -3,6 +3,7 @@
 ## Open questions
 - SPEC.md gives no hardware. This assumes a 1 ms tick, a 12-bit position over 100 mm with up to 4 counts of noise, and a motor that takes a signed power in thousandths. Real sliders would need the constants in src/glide.stet, src/friction.stet, src/coast.stet and src/hand.stet checked.
 - How quiet is quiet? SPEC.md gives no figure, so tests/quiet.tests holds the driver to what it does today. A slow fade can start a motor six or seven times a second, which someone should listen to. A wider tolerance makes fewer, longer steps.
+- How long should recording wait for a relaxed finger to spring back? Nothing tells that from a pull but how long it lasts, and the wait for it ends 128 ms after the motor stops. So rule 2 has a limit: a still gloved finger under a twenty-fourth of the usual stiffness often makes an edit, and one under a tenth does so about once in 25,000 times, when it only just overcomes the friction. A longer wait loses more of each real pull.
 - Should holding a slider still against the mix count as an edit? Here it doesn't, since it was the motor that put the slider there. A host that wants it can watch `is_held`.
 - Should a slider go back to the mix when the hand leaves? Here it does. For latch mode, a host calls `clear_targets` when a gesture starts.
 
@@ -16,7 +17,7 @@
 7. All sixteen sliders are serviced in every tick, well before the next.
 
 ## Other rules
-- Rule 2 comes before rule 6. Nothing is recorded for 64 ms after the motor stops or the driver starts, so a nudge that's over within that time makes no edit. The wait goes on, 32 ms at a time, while the slider is still slowing down, even if it's a hand that's slowing it.
+- Rule 2 comes before rule 6. Nothing is recorded for 64 ms after the motor stops or the driver starts, so a nudge that's over within that time makes no edit. The wait goes on, 32 ms at a time, while the slider is still slowing down, even if it's a hand that's slowing it, and once more if it ran on a millimeter before it stopped or turned. With no touch, it goes on up to 128 ms while the slider is going back against the motor's last push.
 - A movement of 8 counts or fewer may be noise, and doesn't start a gesture.
 - A slider wakes when it reads more than 4 counts outside its tolerance, so it may rest up to 8 outside it. It doesn't wake if the mix will reach it within 32 ms.
 - A fade that's slower than about 10 mm a second is followed in steps of about half a millimeter.

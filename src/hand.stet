@@ -53,9 +53,9 @@ pub fn Hand.sense_touch(
 // Takes in where the slider is after a tick at this power. If a hand has moved it, this returns
 // where from.
 pub fn Hand.sense_movement(edit self, position: Position, power: Power) -> Position? {
-  if power != 0 { @coast = Coast() }
+  if power != 0 { @coast = Coast(power) }
   if not @coast.is_over {
-    @coast.observe(position)
+    @coast.observe(position, @is_touching)
     @anchor = position
   }
 

@@ -129,23 +129,47 @@ spec fn unpowered_ticks(channel: Channel) -> Int {
 // From its last power, a slider's position is marked every 32 ticks. It may be coasting for as long
 // as each span takes it more than 8 counts onward, and more than 16 fewer than the span before.
 pub spec fn watches_coast(before: Channel, after: Channel) -> Bool {
-  from = if before.servo.power != 0 { Coast() } else { before.hand.coast }
+  from = if before.servo.power != 0 { Coast(before.servo.power) } else { before.hand.coast }
   to = after.hand.coast
   position = after.position else return to == from
   if from.is_over { return to == from }
   if from.ticks_to_skip > 0 {
     return not to.is_over
       and (to.older, to.newer) == (from.older, from.newer)
+      and (to.last_power, to.rebound_spans) == (from.last_power, from.rebound_spans)
       and to.ticks_to_skip == from.ticks_to_skip - 1
   }
 
   is_over = from.older is some(older)
     and from.newer is some(newer)
     and not (8 < position - newer < newer - older - 16 or 8 < newer - position < older - newer - 16)
+    and not awaits_rebound(from, older, newer, position, after.hand.is_touching)
+  is_judged = from.older is not none and from.newer is not none
   to.is_over == is_over
     and to.older == from.newer
     and to.newer == position
     and to.ticks_to_skip == 31
+    and to.last_power == from.last_power
+    and to.rebound_spans == max(from.rebound_spans - Int(is_judged), 0)
+}
+
+// A slider may be springing back if it went on more than 40 counts and then stopped or turned. If
+// it isn't touched, then at two marks it's enough that it went on more than 8, or is going back.
+spec fn awaits_rebound(
+  coast: Coast,
+  older: Position,
+  newer: Position,
+  position: Position,
+  is_touching: Bool,
+) -> Bool {
+  (earlier, later) = if coast.last_power < 0 {
+    (older - newer, newer - position)
+  } else {
+    (newer - older, position - newer)
+  }
+
+  is_unseen = not is_touching and coast.rebound_spans > 0
+  later <= 8 and (earlier > 40 or (is_unseen and (earlier > 8 or later < -8)))
 }
 
 // A stroke is an edit and every position since. The next edit is the stroke's last point, and a

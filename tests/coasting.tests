@@ -89,3 +89,14 @@ test "a hand that takes over a moving slider is recorded without having to stop 
 
   expect studio.edits[0].first()?.kind == :start
 }
+
+test "a gloved hand that pulls a moving slider back is recorded after the longer wait" (seed: Int) {
+  var studio = Studio(seed)
+  studio.send(0, 4000)
+  studio.run(250)
+
+  studio.grab(0, is_gloved: true)
+  while not studio.driver.is_held(0) { studio.drag(0, -5, 1) }
+  studio.drag(0, -5 * 133, 133)
+  expect studio.edits[0].first()?.kind == :start
+}
