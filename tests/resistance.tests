@@ -172,3 +172,12 @@ test "a still gloved hand hears only a few motor starts, wherever the mix stands
   studio.run(2000)
   for slider, starts in studio.starts { expect starts <= 8 and studio.edits[slider].is_empty() }
 }
+
+test "a mix that pauses and then races on isn't mistaken for a hand" {
+  var studio = Studio(1, Settings { top_speed: 16 })
+  studio.send(2, 2000)
+  studio.send(2, 2000, after: 230)
+  studio.send(2, 4000, after: 231)
+  studio.run(500)
+  expect not studio.driver.is_held(2)
+}
