@@ -181,3 +181,31 @@ test "a mix that pauses and then races on isn't mistaken for a hand" {
   studio.run(500)
   expect not studio.driver.is_held(2)
 }
+
+test "no mix that stops and goes is mistaken for a hand, even with lone spikes" (
+  seed: Int,
+  top_speed: Speed,
+) {
+  var studio = Studio(seed, Settings { top_speed }), rng = random.new(seed)
+  for slider in 0..16 {
+    var after = 1, position = 1000, way = 1
+    while after < 1500 {
+      studio.send(slider, position, after)
+      after += 1 + rng.below(100)
+      studio.send(slider, position, after)
+      if position == 0 or position == 4095 { way = -way }
+      position = (position + way * (1 + rng.below(900))).clamp(0, 4095)
+      after += 1 + rng.below([1, 40][rng.below(2)])
+    }
+  }
+
+  for now in 0..1500 {
+    var readings = studio.desk.read()
+    if now % 23 == 0 {
+      for edit reading in readings { reading.position = rng.below(4096) }
+    }
+
+    studio.tick(readings)
+    for slider in 0..16 { expect not studio.driver.is_held(slider) }
+  }
+}
