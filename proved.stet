@@ -55,7 +55,7 @@ pub fn arrived_slider_rests(
     invariant if driver.channel(slider).servo.is_resting() {
       power == 0
     } else {
-      driver.channel(slider).servo.ticks_to_rest(place) <= 951.0 - 0.97 * F64(at)
+      driver.channel(slider).servo.ticks_to_rest(place) <= 971.0 - 0.975 * F64(at)
     }
 
     spec before = driver.channel(slider)
@@ -70,7 +70,7 @@ pub fn arrived_slider_rests(
     proof stays_on_time(
       before.servo.ticks_to_rest(place),
       after.servo.ticks_to_rest(place),
-      951.0,
+      971.0,
       at,
     )
   }
@@ -96,7 +96,7 @@ pub fn stray_slider_sets_off(
     invariant driver.now == old driver.now + at and driver.settings == old driver.settings
     invariant driver.targets(slider) == (old driver).targets(slider)
     invariant driver.channel(slider).servo.is_resting() and not driver.is_held(slider)
-    invariant driver.channel(slider).servo.ticks_to_land(place) <= 72.0 - 0.97 * F64(at)
+    invariant driver.channel(slider).servo.ticks_to_land(place) <= 72.0 - 0.975 * F64(at)
 
     spec before = driver.channel(slider).servo
     power = driver.tick(readings)[slider].power
@@ -154,7 +154,7 @@ fn is_near(driver: Driver, slider: SliderIndex, place: Position, distance: Int) 
 
 proof fn stays_on_time(left: F64, next: F64, allowed: F64, at: Int) {
   require 0.0 <= left <= 1000.0, 0.0 <= next <= 1000.0, 0.0 <= allowed <= 1000.0, 0 <= at <= 1000
-  claim if left <= allowed - 0.97 * F64(at) and next <= left - 0.98 {
-    next <= allowed - 0.97 * F64(at + 1)
+  claim if left <= allowed - 0.975 * F64(at) and next <= left - 0.98 {
+    next <= allowed - 0.975 * F64(at + 1)
   }
 }

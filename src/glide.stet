@@ -5,7 +5,7 @@
 part proofs/glide
 
 import ./track { Goal, lead_ticks }
-import ./units { Position, Power, Speed }
+import ./units { Position, Power, Speed, max_power, max_power_rise }
 
 // The nominal slider: the force for each unit of acceleration, and of speed.
 const inertia = 280.0
@@ -89,7 +89,7 @@ pub fn Glide.observe(edit self, position: Position, power: Power) {
   // A surprise that left the plan any further from the slider would have shown in the load.
   claim if (old self).is_bounded() and not @is_resisted(1000.0) {
     @is_on_track() and every place: Position {
-      if (place - position).abs() <= 12 { @distance_to(place) <= 308.0 }
+      if (place - position).abs() <= 12 { @distance_to(place) <= 320.0 }
     }
   }
 
@@ -108,13 +108,13 @@ pub fn Glide.observe(edit self, position: Position, power: Power) {
   }
 }
 
-// Plans the next tick, and returns the force for it, toward higher positions.
-pub fn Glide.steer(edit self, goal: Goal, top_speed: Speed) -> F64 {
+// Plans the tick after one at this power, and returns the force for it, toward higher positions.
+pub fn Glide.steer(edit self, goal: Goal, top_speed: Speed, power: Power) -> F64 {
   spec is_on_track = (old self).is_on_track()
   claim if is_on_track { @is_bounded() }
   claim if is_on_track and goal.now == goal.ahead { @reach() >= (old self).reach() + 0.999 }
   claim every place: Position {
-    if is_on_track and goal.now == goal.ahead and (old self).distance_to(place) <= 308.0 {
+    if is_on_track and goal.now == goal.ahead and (old self).distance_to(place) <= 320.0 {
       @ticks_left(place) <= (old self).ticks_left(place) - 0.98
     }
   } by {
@@ -126,7 +126,7 @@ pub fn Glide.steer(edit self, goal: Goal, top_speed: Speed) -> F64 {
   least_speed = if (goal.ahead - goal.now).abs() <= crawl { landing_speed } else { 0.0 }
   wanted_speed = min(max(gap / F64(lead_ticks), least_speed), F64(top_speed))
   wanted_acceleration = (wanted_speed - @planned.speed) * (4.0 / F64(lead_ticks))
-  acceleration = wanted_acceleration.clamp(-max_acceleration, max_acceleration)
+  acceleration = wanted_acceleration.clamp(-max_acceleration, @acceleration_limit(power))
 
   feedforward = inertia * acceleration + drag * @planned.speed + @sliding_friction
   correction = position_gain * (@planned.position - @observed.position)
@@ -137,6 +137,16 @@ pub fn Glide.steer(edit self, goal: Goal, top_speed: Speed) -> F64 {
   (feedforward + @feedback) * @direction.sign
 }
 
+// Power only builds gradually, and a plan that didn't wait for it would leave the slider behind as
+// a hand does. The plan can always count on one tick's rise, so that it never stalls.
+fn Glide.acceleration_limit(self, power: Power) -> F64 {
+  claim 0.14 <= result <= max_acceleration
+
+  steady = drag * @planned.speed + @sliding_friction + @feedback
+  spare = (max(@along(power), 0.0) - steady).to_int_clamped(0, max_power)
+  min(F64(spare + max_power_rise) / inertia, max_acceleration)
+}
+
 // Whether the slider has reached its aim, or the mix has turned around and passed it.
 pub fn Glide.is_over(self, goal: Goal) -> Bool {
   @along(goal.ahead) - @observed.position <= landing_distance
@@ -144,5 +154,8 @@ pub fn Glide.is_over(self, goal: Goal) -> Bool {
 
 // Whether something other than friction of up to `max_load` is acting on the slider.
 pub fn Glide.is_resisted(self, max_load: F64) -> Bool {
-  not (min_load <= @load <= max_load) or (@planned.position - @observed.position).abs() > max_error
+  // Around a spike, the filtered position is off by a tick's travel.
+  allowed_error = max_error + @planned.speed
+  not (min_load <= @load <= max_load)
+    or (@planned.position - @observed.position).abs() > allowed_error
 }

@@ -2,7 +2,8 @@ import random
 import /simulation { Mechanics, Slider }
 
 fn Glide.drive(edit self, edit slider: Slider, goal: Goal, top_speed: Speed) {
-  power = @steer(goal, top_speed).to_int_clamped(-1000, 1000)
+  // This rig has no limit on how fast its power builds.
+  power = @steer(goal, top_speed, 1000).to_int_clamped(-1000, 1000)
   slider.advance(power)
   @observe(slider.read().position, power)
 }

@@ -8,10 +8,7 @@ import ./hand { Setbacks, max_setbacks }
 import ./rules { is_gentle, lands, nears_rest }
 import ./settings { Settings, Tolerance }
 import ./track { Goal }
-import ./units { Position, Power, jitter, max_power, position_noise }
-
-// Power builds by at most this much in a tick, since a sudden push makes the belt click.
-const max_power_rise = 40
+import ./units { Position, Power, jitter, max_power, max_power_rise, position_noise }
 
 // A landing leaves time for the slider to stop, and for its average position to catch up.
 const landing_ticks = 24
@@ -112,7 +109,7 @@ pub fn Servo.follow(edit self, goal: Goal, position: Position, settings: Setting
   @power = match edit @phase {
     :resting(_) => 0
     :pushing(push) => press(edit push, @power)
-    :gliding(move) => soften(@power, move.glide.steer(goal, settings.top_speed))
+    :gliding(move) => soften(@power, move.glide.steer(goal, settings.top_speed, @power))
   }
 
   none

@@ -4,6 +4,9 @@ pub const slider_count = 16
 pub const max_position = 4095
 pub const max_power = 1000
 
+// Power builds by at most this much in a tick, since a sudden push makes the belt click.
+pub const max_power_rise = 40
+
 // How far a position reading may be from the truth, apart from a lone spike.
 pub const position_noise = 4
 

@@ -2,14 +2,14 @@
 
 part of friction
 
-// How long it can take to pass `max_push`, counting the waits for the motor's power, and 750 ticks
+// How long it can take to pass `max_push`, counting the waits for the motor's power, and 770 ticks
 // for a glide that may follow.
 pub spec fn Push.ticks_left(self, power: Power) -> F64 {
   opaque
 
-  claim if 50.0 <= @effort <= 655.0 { 750.0 <= result <= 950.0 }
+  claim if 50.0 <= @effort <= 655.0 { 770.0 <= result <= 970.0 }
 
-  750.0 + (660.0 - @effort) / 4.0 + ticks_to_catch_up(@effort, @along(power))
+  770.0 + (660.0 - @effort) / 4.0 + ticks_to_catch_up(@effort, @along(power))
 }
 
 spec fn ticks_to_catch_up(effort: F64, power: Power) -> F64 {

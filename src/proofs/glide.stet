@@ -28,19 +28,19 @@ spec fn Glide.reach(self) -> F64 { @planned.position + 7.5 * @planned.speed }
 pub spec fn Glide.ticks_left(self, place: Position) -> F64 {
   opaque
 
-  claim 1.0 <= result <= 745.0
+  claim 1.0 <= result <= 769.0
 
   room = @room(place)
-  if room < 1.0 { 1.0 } else if room < 745.0 { room } else { 745.0 }
+  if room < 1.0 { 1.0 } else if room < 769.0 { room } else { 769.0 }
 }
 
-spec fn Glide.room(self, place: Position) -> F64 { @along(place) + 432.0 - @reach() }
+spec fn Glide.room(self, place: Position) -> F64 { @along(place) + 444.0 - @reach() }
 
 proof fn counts_down(from: Glide, to: Glide, place: Position) {
   require from.is_bounded(), to.is_bounded(), from.direction == to.direction
-  require to.reach() >= from.reach() + 0.999, from.distance_to(place) <= 308.0
+  require to.reach() >= from.reach() + 0.999, from.distance_to(place) <= 320.0
   claim to.ticks_left(place) <= from.ticks_left(place) - 0.98
 
-  prove 3.0 <= from.room(place) <= 741.0
+  prove 3.0 <= from.room(place) <= 765.0
   prove to.room(place) <= from.room(place) - 0.99
 }

@@ -14,7 +14,7 @@ pub spec fn Servo.landing_left(self) -> Int {
 pub spec fn Servo.ticks_to_rest(self, place: Position) -> F64 {
   opaque
 
-  claim 0.0 <= result <= 950.0
+  claim 0.0 <= result <= 970.0
 
   match @phase {
     :resting(_) => 0.0
