@@ -23,3 +23,9 @@ test "a push gives up once it's well over what's been learned" {
   while not push.is_resisted(1000, learned) { power = push.rise(power).to_int_clamped(0, 1000) }
   expect power == 354
 }
+
+test "one odd move shifts what's been learned only halfway" {
+  known = Friction { sticking: 200.0, sliding: 150.0 }
+  odd = Friction { sticking: 400.0, sliding: 50.0 }
+  expect learn(known, odd) == Friction { sticking: 300.0, sliding: 100.0 }
+}

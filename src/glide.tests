@@ -56,3 +56,10 @@ test "a load that friction can't explain is resistance, whether it holds back or
   (load, is_resisted) = each((-81.0, true), (-80.0, false), (400.0, false), (401.0, true))
   expect Glide(1000, :up, 1.0, load).is_resisted(400.0) == is_resisted
 }
+
+test "an error is resistance once it's over 40 counts and a tick's travel" {
+  (error, is_resisted) = each((56.0, false), (57.0, true), (-56.0, false), (-57.0, true))
+  var glide = Glide(1000, :up, 16.0, 150.0)
+  glide.observed.position -= error
+  expect glide.is_resisted(400.0) == is_resisted
+}

@@ -95,6 +95,16 @@ test "a push is dropped if the mix comes back before the slider has moved" {
   expect studio.powered_ticks[0] == 10 and studio.distance(0, 1000) == 0.0
 }
 
+test "a push is dropped as soon as the mix is back within a wide tolerance" {
+  var studio = Studio(1, Settings { tolerance: 100 })
+  studio.run(100)
+  studio.send(0, 3000)
+  studio.run(10)
+  studio.send(0, 1095)
+  studio.run(300)
+  expect studio.powered_ticks[0] == 10 and studio.distance(0, 1000) == 0.0
+}
+
 test "a slider that jams within tolerance of its target is switched off within 60 ms" (seed: Int) {
   var studio = Studio(seed)
   studio.send(0, 1500)

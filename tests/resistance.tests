@@ -159,6 +159,16 @@ test "a gloved hand that holds a slider half a millimeter from the mix isn't tug
   expect studio.starts.all(starts => starts <= 3)
 }
 
+test "a move that springs back teaches nothing" {
+  var studio = Studio.learned(1)
+  studio.desk.sliders[0].mechanics = Mechanics { sticking: 120.0, sliding: 100.0 }
+  learned = studio.driver.learned_friction(0)
+  studio.grab(0, is_gloved: true, stiffness: 4.0)
+  studio.send(0, 550)
+  studio.run(300)
+  expect studio.driver.is_held(0) and studio.driver.learned_friction(0) == learned
+}
+
 // The waits leave room for three tries. A soft hand can let a move or two finish before it's found.
 test "a still gloved hand hears only a few motor starts, wherever the mix stands" (seed: Int) {
   var studio = Studio.learned(seed), rng = random.new(seed)
