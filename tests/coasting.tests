@@ -1,6 +1,7 @@
 // A slider that coasts for longer than any from `Mechanics.draw` still mustn't make an edit.
 
 import faders { Settings }
+import math { pi }
 import random
 import /simulation { Desk, Mechanics }
 import ./studio { Studio }
@@ -98,5 +99,20 @@ test "a gloved hand that pulls a moving slider back is recorded after the longer
   studio.grab(0, is_gloved: true)
   while not studio.driver.is_held(0) { studio.drag(0, -5, 1) }
   studio.drag(0, -5 * 133, 133)
+  expect studio.edits[0].first()?.kind == :start
+}
+
+test "a gloved hand that pulls a fading slider 2 cm in a fifth of a second makes an edit" {
+  var studio = Studio.learned(each(1, 2))
+  studio.send(0, 3500, after: 3000)
+  studio.run(800)
+
+  // It speeds up and slows down smoothly.
+  studio.grab(0, is_gloved: true)
+  for step in 0..20 {
+    studio.drag(0, (-63.0 * ((F64(step) + 0.5) * pi / 20.0).sin()).to_int_clamped(), 10)
+  }
+
+  studio.run(100)
   expect studio.edits[0].first()?.kind == :start
 }
