@@ -11,9 +11,9 @@ pub const span_ticks = 32
 // slider run on at least this far.
 const soft_travel = 40
 
-// The motor can press far into a hand that it can't sense, which may take this many more spans to
-// spring back. After that, a slider that's still going back is being pulled.
-const max_rebound_spans = 2
+// The motor can press far into a hand that it can't sense, and it may take this many more spans for
+// the spring-back to start slowing. Any more would lose a whole pull of a fifth of a second.
+const max_rebound_spans = 1
 
 type ReboundSpans = Int where 0 <= it <= max_rebound_spans
 type SpanTicks = Int where 0 <= it < span_ticks

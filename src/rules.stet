@@ -154,7 +154,7 @@ pub spec fn watches_coast(before: Channel, after: Channel) -> Bool {
 }
 
 // A slider may be springing back if it went on more than 40 counts and then stopped or turned. If
-// it isn't touched, then at two marks it's enough that it went on more than 8, or is going back.
+// it isn't touched, then the first time it's enough that it went on more than 8, or is going back.
 spec fn awaits_rebound(
   coast: Coast,
   older: Position,

@@ -98,7 +98,7 @@ test "a gloved hand that pulls a moving slider back is recorded after the longer
 
   studio.grab(0, is_gloved: true)
   while not studio.driver.is_held(0) { studio.drag(0, -5, 1) }
-  studio.drag(0, -5 * 133, 133)
+  studio.drag(0, -5 * 101, 101)
   expect studio.edits[0].first()?.kind == :start
 }
 
