@@ -132,6 +132,10 @@ pub spec fn watches_coast(before: Channel, after: Channel) -> Bool {
   from = if before.servo.power != 0 { Coast(before.servo.power) } else { before.hand.coast }
   to = after.hand.coast
   position = after.position else return to == from
+  if before.servo.power != 0 and (to.last_power, to.rebound_spans) != (before.servo.power, 1) {
+    return false
+  }
+
   if from.is_over { return to == from }
   if from.ticks_to_skip > 0 {
     return not to.is_over
