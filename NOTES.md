@@ -1,14 +1,8 @@
 # Notes
 
 ## Open questions
-- SPEC.md gives no hardware. This assumes a 1 ms tick, a 12-bit position over 100 mm with up to 4 counts of noise, and a motor that takes a signed power in thousandths. Real sliders would need the constants in src/glide.stet, src/friction.stet, src/coast.stet and src/hand.stet checked.
-- How quiet is quiet? SPEC.md gives no figure, so tests/quiet.tests holds the driver to what it does today. A slow fade can start a motor six or seven times a second, which someone should listen to. A wider tolerance makes fewer, longer steps.
-- Is it right to lose a quick grab of a moving slider? The motor's push can linger as coasting, or as a relaxed finger's spring-back, and only time tells those from a pull. So a bare pull that's over in 60 ms makes no edit, and nor may a gloved one of under 200 ms. A slower one loses its beginning. The alternative is to record sooner, and sometimes record the motor.
-- Or should the wait be longer still? Rule 2 has a limit. A still gloved finger under a twenty-fourth of the usual stiffness often makes an edit as it springs back. Up to a tenth of the usual, any finger can, up to once in 2,000 times, when it springs back very slowly. One more span in src/coast.stet makes that several times rarer, and loses gloved pulls of up to 250 ms.
-- Does rule 3 cover a slider that sticks in the middle of a move? Here it doesn't. In a slow fade, one can stand powered within tolerance for about 115 ms. Cutting the power would mean more motor starts.
-- Should a mix that's loaded partway through a fade join that fade in the middle? Here it doesn't: the line starts now, from the position of the target that has passed. A host that seeks has to work out the first target itself.
-- Should holding a slider still against the mix count as an edit? Here it doesn't, since it was the motor that put the slider there. A host that wants it can watch `is_held`.
-- Should a slider go back to the mix when the hand leaves? Here it does. For latch mode, a host calls `clear_targets` when a gesture starts.
+- Do joins and returns count toward a slider's room? Here they do, so a pass never adds more targets than that, and a stretch needs at least three. The ticket gives no default, so it's 10,000.
+- When did a hand take a slider that was already held for resisting? Here a bare finger took it when it first touched, since the resistance may have been a jam. A gloved one took it when the resistance was met, since nothing tells it from a jam that came before it.
 
 ## Rules that must always hold
 1. A slider that I'm known to be touching gets no motor power.
@@ -17,10 +11,17 @@
 4. Each slider's edits have strictly increasing times.
 5. The sliders follow the mix, and glide there without a jolt.
 6. My edits, played back, retrace what my hand did.
-7. All sixteen sliders are serviced in every tick, well before the next.
+7. All sixteen sliders are serviced in every tick, well before the next. A tick takes no memory, and no longer for a longer mix.
+8. A pass changes a mix only in the stretches that a hand began, with their joins and returns. Elsewhere it stays within one count of what it was. With no hand, it's identical.
+9. A stored mix's times strictly increase.
 
 ## Other rules
+- The hardware has a 1 ms tick, a 12-bit position over 100 mm with up to 4 counts of noise, and a motor that takes a signed power in thousandths. Other sliders would need the constants in src/glide.stet, src/friction.stet, src/coast.stet and src/hand.stet checked.
+- Quiet means the budgets in tests/quiet.tests. A slow fade can start a motor six or seven times a second.
+- Rule 3 doesn't cover a slider that sticks in the middle of a move. In a slow fade, one can stand powered within tolerance for about 115 ms.
 - Rule 2 comes before rule 6. Nothing is recorded for 64 ms after the motor stops or the driver starts, so a nudge that's over within that time makes no edit. The wait goes on, 32 ms at a time, while the slider is still slowing down, even if it's a hand that's slowing it, and once more if it ran on a millimeter before it stopped or turned. With no touch, it lasts at least 96 ms if the slider ran on over 8 counts and stopped, or is going back against the motor's last push.
+- So a quick grab of a moving slider is lost: a bare pull that's over in 60 ms, and perhaps a gloved one that's quicker than README.md's figure. A slower one loses its beginning.
+- Rule 2 has a limit. A still gloved finger under a twenty-fourth of the usual stiffness often makes an edit as it springs back. Up to a tenth of the usual, any finger can, up to once in 2,000 times. In touch or latch mode, that gesture is written like any other.
 - A movement of 8 counts or fewer may be noise, and doesn't start a gesture. When a hold ends, the count starts afresh.
 - A slider wakes when it reads more than 4 counts outside its tolerance, so it may rest up to 8 outside it. It doesn't wake if the mix will reach it within 32 ms.
 - A fade that's slower than about 10 mm a second is followed in steps of about half a millimeter.
@@ -29,3 +30,11 @@
 - A slider that goes back by more than 8 counts as it lands has been resisted, and its move doesn't count as finished.
 - Friction is learned only from moves that finish, and never as less than none. After two resisted moves in a row it's forgotten, in case the slider has got dirty.
 - A slider that doesn't come loose under 65% power counts as held.
+- A stored mix overrides streamed targets, which go on by the driver's clock meanwhile. It joins a fade in its middle, and stands still while the playhead does.
+- Read mode never writes, and nothing is written while stopped. Touch mode writes from a gesture, or from a bare finger once the wait after the motor is over, until the hold ends. Latch mode goes on to the end of the pass, with the motor off. Resistance alone never writes, and holding still makes no edit.
+- A stretch is joined to the mix where the hand took the slider, or where play began. It ends with a straight return to the old mix, and taking the slider during that starts a new stretch from its line.
+- A slider that runs out of room ends its stretch with a return, and writes no more in that pass. It then follows the mix, even in latch mode. The host can tell until the next pass begins, or that mix is replaced or unloaded.
+- Undo takes back the latest pass that wrote anything, once. Loading or unloading any mix forfeits it, but unloading a slider that has none does nothing.
+- Loading, unloading, undoing and changing a mode are refused while playing, and so is an empty mix at any time. Playing while playing, or stopping while stopped, does nothing.
+- A slider keeps its mode when its mix is loaded or unloaded. During a pass, a mix reads back as it was before the pass.
+- Time ends after nearly 9,000 years. The playhead stays there, and a slider whose return would end later has run out of room.
