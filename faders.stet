@@ -1,4 +1,5 @@
-// A driver for sixteen motorized sliders. Give it timed targets, and call `tick` every millisecond.
+// A driver for sixteen motorized sliders. Stream it timed targets, or load a mix and play that, and
+// call `tick` every millisecond.
 
 pub module
 
@@ -10,8 +11,9 @@ import ./src/mix { is_extended, is_on_mix, is_too_early }
 import ./src/recorder
 import ./src/rules { keeps_rules }
 import ./src/settings
+import ./src/stored { StoredMix, check_order }
 import ./src/track
-import ./src/units
+import ./src/units { last_tick }
 
 pub const slider_count = units.slider_count
 pub const max_position = units.max_position
@@ -31,9 +33,23 @@ pub type Target = track.Target
 pub type Tick = units.Tick
 pub type Tolerance = settings.Tolerance
 
+// Why a call changed nothing.
+pub type Refusal = playing | empty_mix
+
+pub Refusal is Shown {
+  fn text(self) -> Text {
+    match self {
+      :playing => "that can't be done while playing"
+      :empty_mix => "a mix needs at least one target"
+    }
+  }
+}
+
 pub type Driver {
   pub readonly settings: Settings,
-  pub readonly now: Tick = 0,  // How many ticks there have been.
+  pub readonly now: Tick = 0,       // How many ticks there have been.
+  pub readonly playhead: Tick = 0,  // The time in the scene, which stored mixes go by.
+  pub readonly is_playing: Bool = false,
   channels: [Channel; slider_count],
 }
   claim every method { @now >= old @now and @settings == old @settings }
@@ -46,7 +62,7 @@ pub fn Driver.new(chosen: Settings = Settings {}) -> Driver {
   Driver { settings: chosen, channels: [Channel(); slider_count] }
 }
 
-// Adds a target to the end of a slider's mix. This may allocate.
+// Adds a target to the end of a slider's streamed mix. This may allocate.
 pub fn Driver.add_target(edit self, slider: SliderIndex, target: Target) fails OutOfOrder {
   claim fails == is_too_early((old self).targets(slider), target)
   claim if fails { identical(self, old self) }
@@ -59,7 +75,7 @@ pub fn Driver.add_target(edit self, slider: SliderIndex, target: Target) fails O
   @channels[slider].track.add(target, @now)
 }
 
-// Drops a slider's mix, so that it stays wherever it's left.
+// Drops a slider's streamed mix. Unless it has a stored one, it stays wherever it's left.
 pub fn Driver.clear_targets(edit self, slider: SliderIndex) {
   claim @targets(slider).is_empty()
   claim @differs_only_in_mix(old self, slider)
@@ -79,6 +95,37 @@ spec fn Driver.differs_only_in_mix(self, before: Driver, slider: SliderIndex) ->
     }
 }
 
+// Stores a mix for a slider, timed from the scene's start. It overrides any streamed targets.
+pub fn Driver.load_mix(edit self, slider: SliderIndex, targets: [Target])
+    fails Refusal | OutOfOrder {
+  if @is_playing { fail Refusal.playing }
+  if targets.is_empty() { fail Refusal.empty_mix }
+  check_order(targets)
+  @channels[slider].stored = StoredMix(targets, @playhead)
+}
+
+pub fn Driver.unload_mix(edit self, slider: SliderIndex) fails Refusal {
+  if @is_playing { fail :playing }
+  @channels[slider].stored = none
+}
+
+pub fn Driver.stored_mix(self, slider: SliderIndex) -> [Target]? {
+  stored = try @channels[slider].stored
+  stored.targets[..]
+}
+
+// Begins a pass, unless one is under way. Each tick then moves the playhead on by a millisecond.
+pub fn Driver.play(edit self) { @is_playing = true }
+
+pub fn Driver.stop(edit self) { @is_playing = false }
+
+pub fn Driver.locate(edit self, time: Tick) {
+  @playhead = time
+  for edit channel in @channels {
+    if edit channel.stored is some(stored) { stored.locate(time) }
+  }
+}
+
 // Services every slider. Apply each response's power to its motor at once.
 pub fn Driver.tick(edit self, readings: [Reading; slider_count]) -> [Response; slider_count] {
   claim every slider in 0..slider_count {
@@ -88,7 +135,7 @@ pub fn Driver.tick(edit self, readings: [Reading; slider_count]) -> [Response; s
   }
 
   claim every slider in 0..slider_count {
-    is_on_mix(@targets(slider), @now, @mix_position(slider))
+    (@stored_mix(slider) is not none or is_on_mix(@targets(slider), @now, @mix_position(slider)))
       and @position(slider) == @channels[slider].position
       and @is_held(slider) == (@channels[slider].hand.hold_left > 0)
   }
@@ -105,9 +152,12 @@ pub fn Driver.tick(edit self, readings: [Reading; slider_count]) -> [Response; s
   claim terminates
 
   @now = Tick.of(@now + 1) else clock_ran_out()
+  is_advancing = @is_playing and @playhead < last_tick
+  if is_advancing { @playhead += 1 }
+
   var responses = [Response {}; slider_count]
   for slider in 0..slider_count {
-    responses[slider] = @channels[slider].tick(@now, readings[slider], @settings)
+    responses[slider] = @channels[slider].tick(@now, is_advancing, readings[slider], @settings)
   }
 
   responses

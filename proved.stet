@@ -44,7 +44,7 @@ pub fn arrived_slider_rests(
   place: Position,
   target: Position,
 ) -> Bool {
-  proved require session.size == 1000
+  proved require session.size == 1000 and driver.stored_mix(slider) is none
   proved require stands_at(driver.targets(slider), target, driver.now, driver.now + 1032)
   claim result
 
@@ -89,6 +89,7 @@ pub fn stray_slider_sets_off(
 ) -> Bool {
   proved require session.size == 75 and (target - place).abs() > driver.settings.tolerance + 7
   proved require stands_at(driver.targets(slider), target, driver.now, driver.now + 107)
+  proved require driver.stored_mix(slider) is none
   proved require driver.channel(slider).servo.is_resting() and not driver.is_held(slider)
   claim result
 

@@ -6,8 +6,9 @@ import ./rules
 import ./sensors { PositionFilter, is_filtered }
 import ./servo { Servo }
 import ./settings { Settings }
+import ./stored { StoredMix }
 import ./track { Goal, Track }
-import ./units { Position, Power, Reading, Tick }
+import ./units { Position, Power, Reading, Tick, last_tick }
 
 // What comes of one tick, for one slider.
 pub data Response {
@@ -17,6 +18,7 @@ pub data Response {
 
 pub type Channel {
   pub track: Track = Track(),
+  pub stored: StoredMix? = none,  // If there is one, it overrides the track.
   pub readonly filter: PositionFilter = PositionFilter(),
   pub readonly position: Position? = none,
   pub readonly target: Position? = none,
@@ -45,9 +47,16 @@ pub spec fn Channel.differs_only_in_mix(self, before: Channel) -> Bool {
   identical(self, Channel { ..before, track: @track })
 }
 
-pub fn Channel.tick(edit self, now: Tick, reading: Reading, settings: Settings) -> Response {
+pub fn Channel.tick(
+  edit self,
+  now: Tick,
+  is_playing: Bool,
+  reading: Reading,
+  settings: Settings,
+) -> Response {
   require now > 0
   proved require @is_at(now - 1)
+  proved require if is_playing and @stored is some(stored) { stored.time < last_tick }
   claim @is_at(now)
   claim never panics
   claim result.power == @servo.power
@@ -64,7 +73,7 @@ pub fn Channel.tick(edit self, now: Tick, reading: Reading, settings: Settings) 
   claim rules.is_gentle(old @servo, @servo)
   claim if result.hand_edit is some(made) { made.time == now - 1 }
 
-  goal = @track.goal(now)
+  goal = @find_goal(now, is_playing)
   @target = goal?.now
   @target_ahead = proof_only(goal?.ahead)
   previous = @position
@@ -88,6 +97,14 @@ pub fn Channel.tick(edit self, now: Tick, reading: Reading, settings: Settings) 
     @drive(goal, position, settings)
     Response { power: @servo.power }
   }
+}
+
+// The track keeps up with the clock even while it's overridden, so that it never has to catch up.
+fn Channel.find_goal(edit self, now: Tick, is_playing: Bool) -> Goal? {
+  streamed = @track.goal(now)
+  edit stored = @stored else return streamed
+  if is_playing { stored.advance() }
+  stored.goal(is_playing)
 }
 
 fn Channel.record(edit self, before: Point, point: Point) -> HandEdit? {

@@ -81,7 +81,7 @@ pub fn Track.goal(edit self, now: Tick) -> Goal? {
   }
 }
 
-fn position_at(targets: [Target], edit cursor: Size, time: Int) -> Position {
+pub fn position_at(targets: [Target], edit cursor: Size, time: Int) -> Position {
   require cursor < targets.size
   proved require is_in_order(targets) and (cursor == 0 or targets[cursor].time <= time)
   proved require every at in cursor + 1..targets.size { targets[at].time >= time - lead_ticks }

@@ -16,7 +16,8 @@ pub const jitter = 2 * position_noise
 pub type SliderIndex = Int where 0 <= it < slider_count
 
 // A count of 1 ms ticks. The range is nearly 9,000 years, and lets a time multiply a distance.
-pub type Tick = Int where 0 <= it <= 1 << 48
+pub const last_tick = 1 << 48
+pub type Tick = Int where 0 <= it <= last_tick
 
 // Counts along the slider's 100 mm of travel, so about 41 to a millimeter.
 pub type Position = Int where 0 <= it <= max_position
