@@ -100,5 +100,11 @@ pub fn position_at(targets: [Target], edit cursor: Size, time: Int) -> Position 
   from = targets[cursor]
   to = targets.get(cursor + 1) else return from.position
   if time <= from.time { return from.position }
+  position_between(from, to, time)
+}
+
+pub fn position_between(from: Target, to: Target, time: Int) -> Position {
+  require from.time <= time < to.time
+
   from.position + (to.position - from.position) * (time - from.time) / (to.time - from.time)
 }
