@@ -5,13 +5,14 @@ pub module
 
 must only panic explicitly
 
+import ./src/automation { Automation }
 import ./src/channel { Channel }
 import ./src/friction
 import ./src/mix { is_extended, is_on_mix, is_too_early }
 import ./src/recorder
 import ./src/rules { keeps_rules }
 import ./src/settings
-import ./src/stored { StoredMix, check_order }
+import ./src/stored { check_order }
 import ./src/track
 import ./src/units { last_tick }
 
@@ -21,11 +22,13 @@ pub const max_position = units.max_position
 pub type EditKind = recorder.EditKind
 pub type Friction = friction.Friction
 pub type HandEdit = recorder.HandEdit
+pub type Mode = automation.Mode
 pub type OutOfOrder = track.OutOfOrder
 pub type Position = units.Position
 pub type Power = units.Power
 pub type Reading = units.Reading
 pub type Response = channel.Response
+pub type ReturnTime = settings.ReturnTime
 pub type Settings = settings.Settings
 pub type SliderIndex = units.SliderIndex
 pub type Speed = units.Speed
@@ -101,29 +104,55 @@ pub fn Driver.load_mix(edit self, slider: SliderIndex, targets: [Target])
   if @is_playing { fail Refusal.playing }
   if targets.is_empty() { fail Refusal.empty_mix }
   check_order(targets)
-  @channels[slider].stored = StoredMix(targets, @playhead)
+  @channels[slider].automation = Automation(targets, @playhead, @settings)
 }
 
 pub fn Driver.unload_mix(edit self, slider: SliderIndex) fails Refusal {
   if @is_playing { fail :playing }
-  @channels[slider].stored = none
+  @channels[slider].automation = none
 }
 
+// What a pass writes is in here once it has stopped.
 pub fn Driver.stored_mix(self, slider: SliderIndex) -> [Target]? {
-  stored = try @channels[slider].stored
-  stored.targets[..]
+  stored = try @channels[slider].automation
+  stored.mix.targets[..]
 }
+
+pub fn Driver.set_mode(edit self, slider: SliderIndex, mode: Mode) fails Refusal {
+  if @is_playing { fail :playing }
+  @channels[slider].mode = mode
+}
+
+pub fn Driver.mode(self, slider: SliderIndex) -> Mode { @channels[slider].mode }
 
 // Begins a pass, unless one is under way. Each tick then moves the playhead on by a millisecond.
-pub fn Driver.play(edit self) { @is_playing = true }
+pub fn Driver.play(edit self) {
+  if @is_playing { return }
 
-pub fn Driver.stop(edit self) { @is_playing = false }
+  @is_playing = true
+  for edit channel in @channels {
+    if edit channel.automation is some(stored) { stored.begin_pass() }
+  }
+}
 
+// Ends any pass, and puts what it wrote into the mixes. This may allocate.
+pub fn Driver.stop(edit self) {
+  @is_playing = false
+  for edit channel in @channels {
+    if edit channel.automation is some(stored) { stored.end_pass() }
+  }
+}
+
+// While playing, this ends one pass and begins another.
 pub fn Driver.locate(edit self, time: Tick) {
+  was_playing = @is_playing
+  @stop()
   @playhead = time
   for edit channel in @channels {
-    if edit channel.stored is some(stored) { stored.locate(time) }
+    if edit channel.automation is some(stored) { stored.locate(time) }
   }
+
+  if was_playing { @play() }
 }
 
 // Services every slider. Apply each response's power to its motor at once.

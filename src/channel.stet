@@ -1,12 +1,12 @@
 // All that the driver does for one slider.
 
+import ./automation { Automation, Grip, Mode }
 import ./hand { Hand }
 import ./recorder { HandEdit, Point, Recorder }
 import ./rules
 import ./sensors { PositionFilter, is_filtered }
 import ./servo { Servo }
 import ./settings { Settings }
-import ./stored { StoredMix }
 import ./track { Goal, Track }
 import ./units { Position, Power, Reading, Tick, last_tick }
 
@@ -18,7 +18,8 @@ pub data Response {
 
 pub type Channel {
   pub track: Track = Track(),
-  pub stored: StoredMix? = none,  // If there is one, it overrides the track.
+  pub automation: Automation? = none,  // A stored mix, which overrides the track.
+  pub mode: Mode = :read,
   pub readonly filter: PositionFilter = PositionFilter(),
   pub readonly position: Position? = none,
   pub readonly target: Position? = none,
@@ -56,7 +57,7 @@ pub fn Channel.tick(
 ) -> Response {
   require now > 0
   proved require @is_at(now - 1)
-  proved require if is_playing and @stored is some(stored) { stored.time < last_tick }
+  proved require if is_playing and @automation is some(stored) { stored.mix.time < last_tick }
   claim @is_at(now)
   claim never panics
   claim result.power == @servo.power
@@ -73,21 +74,27 @@ pub fn Channel.tick(
   claim rules.is_gentle(old @servo, @servo)
   claim if result.hand_edit is some(made) { made.time == now - 1 }
 
-  goal = @find_goal(now, is_playing)
-  @target = goal?.now
-  @target_ahead = proof_only(goal?.ahead)
   previous = @position
   @position = @filter.add(reading.position)
   is_recording = @recorder.is_recording()
   @hand.sense_touch(reading.capacitance, @position else reading.position, is_recording, settings)
-  position = @position else return Response {}
+  moved_from = if @position is some(position) {
+    @hand.sense_movement(position, @servo.power)
+  } else {
+    none
+  }
 
-  moved_from = @hand.sense_movement(position, @servo.power)
   gesture_from = if is_recording {
     previous else panic("a gesture has an earlier position")
   } else {
     moved_from
   }
+
+  grip = @grip(@position else reading.position, has_gesture: gesture_from is not none)
+  goal = @find_goal(now, is_playing, grip)
+  @target = goal?.now
+  @target_ahead = proof_only(goal?.ahead)
+  position = @position else return Response {}
 
   if gesture_from is some(from) {
     @servo.rest(position)
@@ -99,12 +106,20 @@ pub fn Channel.tick(
   }
 }
 
+fn Channel.grip(self, position: Position, has_gesture: Bool) -> Grip {
+  Grip {
+    position,
+    is_held: @hand.has_slider(),
+    is_touching: @hand.is_touching,
+    is_in_control: has_gesture or (@hand.is_touching and @hand.coast.is_over),
+  }
+}
+
 // The track keeps up with the clock even while it's overridden, so that it never has to catch up.
-fn Channel.find_goal(edit self, now: Tick, is_playing: Bool) -> Goal? {
+fn Channel.find_goal(edit self, now: Tick, is_playing: Bool, grip: Grip) -> Goal? {
   streamed = @track.goal(now)
-  edit stored = @stored else return streamed
-  if is_playing { stored.advance() }
-  stored.goal(is_playing)
+  edit stored = @automation else return streamed
+  stored.tick(is_playing, @mode, grip)
 }
 
 fn Channel.record(edit self, before: Point, point: Point) -> HandEdit? {

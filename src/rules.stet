@@ -36,7 +36,7 @@ pub spec fn uses_inputs(before: Channel, after: Channel, reading: Reading, now: 
   after.filter.readings == before.filter.readings + [reading.position]
     and is_filtered(after.filter.readings, after.position)
     and after.track.targets == before.track.targets
-    and (after.stored is not none
+    and (after.automation is not none
       or (is_on_mix(after.track.targets, now, after.target)
         and is_on_mix(after.track.targets, now + 32, after.target_ahead)))
 }

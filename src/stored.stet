@@ -1,7 +1,8 @@
 // A mix that's kept, and read at the playhead. Only placing the playhead searches it.
 
 import ./mix { is_in_order, is_on_mix }
-import ./track { Goal, OutOfOrder, Target, lead_ticks, position_at }
+import ./settings { ReturnTime }
+import ./track { OutOfOrder, Target, lead_ticks, position_at }
 import ./units { Position, Tick, last_tick }
 
 // The mix's level at some time, and the target that begins the line that it's on.
@@ -33,11 +34,14 @@ spec fn Cursor.is_at(self, targets: [Target], time: Int) -> Bool {
 pub type StoredMix {
   pub readonly targets: List<Target>,
   pub readonly time: Tick,
+  pub readonly return_time: ReturnTime,
   now: Cursor,
   ahead: Cursor,
+  after_return: Cursor,
 }
   claim is_in_order(@targets)
   claim @now.is_at(@targets, @time) and @ahead.is_at(@targets, @time + lead_ticks)
+  claim @after_return.is_at(@targets, @time + @return_time)
 
 pub fn check_order(targets: [Target]) fails OutOfOrder {
   claim succeeds == is_in_order(targets)
@@ -50,15 +54,16 @@ pub fn check_order(targets: [Target]) fails OutOfOrder {
   }
 }
 
-pub fn StoredMix.new(take targets: List<Target>, time: Tick) -> StoredMix {
+pub fn StoredMix.new(take targets: List<Target>, time: Tick, return_time: ReturnTime) -> StoredMix {
   proved require targets.size > 0 and is_in_order(targets)
 
   (now, ahead) = (Cursor(targets, time), Cursor(targets, time + lead_ticks))
-  StoredMix { targets, time, now, ahead }
+  after_return = Cursor(targets, time + return_time)
+  StoredMix { targets, time, return_time, now, ahead, after_return }
 }
 
 pub fn StoredMix.locate(edit self, time: Tick) {
-  (@time, @now, @ahead) = (time, Cursor(@targets, time), Cursor(@targets, time + lead_ticks))
+  self = StoredMix(@targets.take(), time, @return_time)
 }
 
 // Moves on by a millisecond.
@@ -68,8 +73,14 @@ pub fn StoredMix.advance(edit self) {
   @time += 1
   @now.advance(@targets, @time)
   @ahead.advance(@targets, @time + lead_ticks)
+  @after_return.advance(@targets, @time + @return_time)
 }
 
-pub fn StoredMix.goal(self, is_playing: Bool) -> Goal {
-  Goal { now: @now.level, ahead: if is_playing { @ahead.level } else { @now.level } }
+pub fn StoredMix.level(self) -> Position { @now.level }
+
+pub fn StoredMix.level_ahead(self) -> Position { @ahead.level }
+
+// Where a return that began now would end, or none if that's after the end of time.
+pub fn StoredMix.return_end(self) -> Target? {
+  Target { time: try Tick.of(@time + @return_time), position: @after_return.level }
 }

@@ -1,6 +1,6 @@
 // A short scene on a simulated desk, for the tests of stored mixes.
 
-import faders { Settings, SliderIndex, Target }
+import faders { Mode, Settings, SliderIndex, Target }
 import ./studio { Studio }
 
 pub const scene = targets_of([(0, 1000), (4000, 3000), (6000, 3000), (7000, 500)])
@@ -10,9 +10,10 @@ pub fn targets_of(pairs: [(Int, Int)]) -> List<Target> {
 }
 
 // Slider 0 has the scene's mix, and has settled at its start.
-pub fn scene_studio(seed: Int, settings: Settings = Settings {}) -> Studio {
+pub fn scene_studio(seed: Int, mode: Mode = :read, settings: Settings = Settings {}) -> Studio {
   var studio = Studio(seed, settings)
   studio.driver.load_mix(0, scene)
+  studio.driver.set_mode(0, mode)
   studio.run(200)
   studio
 }
@@ -20,6 +21,15 @@ pub fn scene_studio(seed: Int, settings: Settings = Settings {}) -> Studio {
 pub fn play_until(edit studio: Studio, time: Int) {
   studio.driver.play()
   studio.run(time - studio.driver.playhead)
+}
+
+// A finger takes slider 0, and pulls it down by 1000 in 300 ms. Returns the level that it reached.
+pub fn dip(edit studio: Studio, is_gloved: Bool = false) -> F64 {
+  studio.grab(0, is_gloved)
+  studio.drag(0, -1000, 300)
+  studio.run(350)
+  studio.let_go(0)
+  studio.desk.sliders[0].position
 }
 
 pub fn mix_of(studio: Studio, slider: SliderIndex = 0) -> List<Target> {
@@ -35,4 +45,14 @@ pub fn level_at(targets: [Target], time: Int) -> F64 {
   (from, to) = (targets[next - 1], targets[next])
   rise = F64((to.position - from.position) * (time - from.time)) / F64(to.time - from.time)
   F64(from.position) + rise
+}
+
+pub fn is_flat(targets: [Target], level: F64, from: Int, to: Int) -> Bool {
+  every time in from..=to { level_at(targets, time).is_near(level, 8.0) }
+}
+
+// Whether one straight line runs from this time to this target.
+pub fn runs_straight(targets: [Target], from: Int, to: Int, position: Int) -> Bool {
+  at = targets.find(Target { time: to, position }) else return false
+  at > 0 and targets[at - 1].time == from
 }
