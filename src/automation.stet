@@ -8,7 +8,8 @@ import ./stored { StoredMix }
 import ./track { Goal, Target, lead_ticks }
 import ./units { Position, Tick, last_tick }
 
-pub type Mode = read | touch
+// Read never writes. Touch writes until the hold ends, and latch until the pass does.
+pub type Mode = read | touch | latch
 
 // What's known of the hand in one tick.
 pub data Grip {
@@ -53,14 +54,18 @@ pub fn Automation.tick(edit self, is_playing: Bool, mode: Mode, grip: Grip) -> G
   if not is_playing { return Goal { now: before.position, ahead: before.position } }
 
   @mix.advance()
-  if mode != :read { @write(before, grip) }
+  if mode != :read { @write(before, grip, mode) }
+
+  // There's no return yet to look ahead to, so a latched slider rests wherever it's left.
+  if @phase is :writing(_) { return Goal { now: grip.position, ahead: grip.position } }
+
   Goal { now: @level(), ahead: @draft.return_level(@mix.time + lead_ticks) else @mix.level_ahead() }
 }
 
 // The mix at the playhead, as this pass has left it so far.
 fn Automation.level(self) -> Position { @draft.return_level(@mix.time) else @mix.level() }
 
-fn Automation.write(edit self, before: Target, grip: Grip) {
+fn Automation.write(edit self, before: Target, grip: Grip, mode: Mode) {
   @phase.notice_hold(before, grip)
   here = Target { time: @mix.time, position: grip.position }
   match edit @phase {
@@ -72,7 +77,11 @@ fn Automation.write(edit self, before: Target, grip: Grip) {
     :writing(recorder) => {
       is_bend = recorder.record(point_at(before), point_at(here)) is not none
       has_room = @mix.return_end() is some(end) and @draft.extend(is_bend, here, end)
-      if not has_room { @phase = :out_of_room } else if not grip.is_held { @phase = :following }
+      if not has_room {
+        @phase = :out_of_room
+      } else if mode == :touch and not grip.is_held {
+        @phase = :following
+      }
     }
   }
 }
