@@ -37,13 +37,14 @@ pub type Tick = units.Tick
 pub type Tolerance = settings.Tolerance
 
 // Why a call changed nothing.
-pub type Refusal = playing | empty_mix
+pub type Refusal = playing | empty_mix | nothing_to_undo
 
 pub Refusal is Shown {
   fn text(self) -> Text {
     match self {
       :playing => "that can't be done while playing"
       :empty_mix => "a mix needs at least one target"
+      :nothing_to_undo => "there's no pass to undo"
     }
   }
 }
@@ -105,11 +106,12 @@ pub fn Driver.load_mix(edit self, slider: SliderIndex, targets: [Target])
   if targets.is_empty() { fail Refusal.empty_mix }
   check_order(targets)
   @channels[slider].automation = Automation(targets, @playhead, @settings)
+  @forfeit_undo()
 }
 
 pub fn Driver.unload_mix(edit self, slider: SliderIndex) fails Refusal {
   if @is_playing { fail :playing }
-  @channels[slider].automation = none
+  if @channels[slider].automation.take() is not none { @forfeit_undo() }
 }
 
 // What a pass writes is in here once it has stopped.
@@ -138,8 +140,12 @@ pub fn Driver.play(edit self) {
 // Ends any pass, and puts what it wrote into the mixes. This may allocate.
 pub fn Driver.stop(edit self) {
   @is_playing = false
+  if not @channels.any(channel => channel.automation is some(stored) and stored.has_written()) {
+    return
+  }
+
   for edit channel in @channels {
-    if edit channel.automation is some(stored) { stored.end_pass() }
+    if edit channel.automation is some(stored) { stored.keep_pass() }
   }
 }
 
@@ -153,6 +159,22 @@ pub fn Driver.locate(edit self, time: Tick) {
   }
 
   if was_playing { @play() }
+}
+
+// Takes back the latest pass that wrote anything, on all sliders.
+pub fn Driver.undo(edit self) fails Refusal {
+  if @is_playing { fail :playing }
+  if not @channels.any(channel => channel.automation?.earlier is not none) { fail :nothing_to_undo }
+
+  for edit channel in @channels {
+    if edit channel.automation is some(stored) { stored.undo() }
+  }
+}
+
+fn Driver.forfeit_undo(edit self) {
+  for edit channel in @channels {
+    if edit channel.automation is some(stored) { stored.forfeit_undo() }
+  }
 }
 
 // Services every slider. Apply each response's power to its motor at once.

@@ -28,6 +28,7 @@ type Phase = following | held(Takeover) | writing(Recorder) | out_of_room
 pub type Automation {
   pub readonly mix: StoredMix,
   pub readonly draft: Draft,
+  pub readonly earlier: StoredMix? = none,  // What an undo would bring back.
   phase: Phase = :following,
 }
 
@@ -39,12 +40,25 @@ pub fn Automation.locate(edit self, time: Tick) { @mix.locate(time) }
 
 pub fn Automation.begin_pass(edit self) { @phase = :following }
 
-pub fn Automation.end_pass(edit self) {
-  if @draft.points().is_empty() { return }
+pub fn Automation.has_written(self) -> Bool { not @draft.points().is_empty() }
 
-  @mix = StoredMix(splice(@mix.targets, @draft.points()), @mix.time, @mix.return_time)
+// Ends a pass in which some slider wrote. If this one didn't, an undo will leave it alone.
+pub fn Automation.keep_pass(edit self) {
+  @forfeit_undo()
+  if not @has_written() { return }
+
+  spliced = StoredMix(splice(@mix.targets, @draft.points()), @mix.time, @mix.return_time)
+  @earlier = replace(edit @mix, spliced)
   @draft.clear()
 }
+
+pub fn Automation.undo(edit self) {
+  var earlier = @earlier.take() else return
+  earlier.locate(@mix.time)
+  @mix = earlier
+}
+
+pub fn Automation.forfeit_undo(edit self) { @earlier = none }
 
 // Returns where the slider should be, after moving on by a millisecond if the playhead has.
 pub fn Automation.tick(edit self, is_playing: Bool, mode: Mode, grip: Grip) -> Goal {

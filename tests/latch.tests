@@ -62,4 +62,5 @@ test "a jam counts as held, but writes nothing" {
   play_until(edit studio, 8000)
   studio.driver.stop()
   expect mix_of(studio) == scene and studio.distance(0, 500) <= 20.0
+  expect studio.driver.undo() fails :nothing_to_undo
 }

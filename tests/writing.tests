@@ -33,6 +33,10 @@ test "a pull is written with its return, and the slider repeats both by itself" 
   play_until(edit studio, 8000)
   studio.driver.stop()
   expect studio.edits[0] == edits and mix_of(studio) == mix
+
+  studio.driver.undo()
+  expect mix_of(studio) == scene
+  expect studio.driver.undo() fails :nothing_to_undo
 }
 
 test "a bare finger that keeps still in a fade is written, and makes no edit" {
