@@ -225,6 +225,11 @@ pub fn Driver.mix_position(self, slider: SliderIndex) -> Position? { @channels[s
 // Whether a hand has the slider, so that its motor is off whatever the mix says.
 pub fn Driver.is_held(self, slider: SliderIndex) -> Bool { @channels[slider].hand.has_slider() }
 
+// Whether a slider has run out of room in this pass, or when stopped, in the latest one.
+pub fn Driver.is_out_of_room(self, slider: SliderIndex) -> Bool {
+  @channels[slider].automation is some(stored) and stored.is_out_of_room()
+}
+
 // This is none until the slider has finished a move.
 pub fn Driver.learned_friction(self, slider: SliderIndex) -> Friction? {
   @channels[slider].servo.friction

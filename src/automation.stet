@@ -42,6 +42,8 @@ pub fn Automation.begin_pass(edit self) { @phase = :following }
 
 pub fn Automation.has_written(self) -> Bool { not @draft.points().is_empty() }
 
+pub fn Automation.is_out_of_room(self) -> Bool { @phase is :out_of_room }
+
 // Ends a pass in which some slider wrote. If this one didn't, an undo will leave it alone.
 pub fn Automation.keep_pass(edit self) {
   @forfeit_undo()
