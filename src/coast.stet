@@ -12,7 +12,7 @@ pub const span_ticks = 32
 const soft_travel = 40
 
 // The motor can press far into a hand that it can't sense, and it may take this many more spans for
-// the spring-back to start slowing. Any more would lose a whole pull of a fifth of a second.
+// the spring-back to start slowing. Each one more would lose longer pulls altogether.
 const max_rebound_spans = 1
 
 type ReboundSpans = Int where 0 <= it <= max_rebound_spans
