@@ -74,6 +74,8 @@ pub fn Channel.tick(
   claim rules.is_gentle(old @servo, @servo)
   claim if result.hand_edit is some(made) { made.time == now - 1 }
 
+  // The track keeps up with the clock even while it's overridden, so it never has to catch up.
+  var goal = @track.goal(now)
   previous = @position
   @position = @filter.add(reading.position)
   is_recording = @recorder.is_recording()
@@ -90,8 +92,11 @@ pub fn Channel.tick(
     moved_from
   }
 
-  grip = @grip(@position else reading.position, has_gesture: gesture_from is not none)
-  goal = @find_goal(now, is_playing, grip)
+  if edit @automation is some(stored) {
+    grip = grip_of(@hand, @position else reading.position, has_gesture: gesture_from is not none)
+    goal = stored.tick(is_playing, @mode, grip)
+  }
+
   @target = goal?.now
   @target_ahead = proof_only(goal?.ahead)
   position = @position else return Response {}
@@ -106,20 +111,13 @@ pub fn Channel.tick(
   }
 }
 
-fn Channel.grip(self, position: Position, has_gesture: Bool) -> Grip {
+fn grip_of(hand: Hand, position: Position, has_gesture: Bool) -> Grip {
   Grip {
     position,
-    is_held: @hand.has_slider(),
-    is_touching: @hand.is_touching,
-    is_in_control: has_gesture or (@hand.is_touching and @hand.coast.is_over),
+    is_held: hand.has_slider(),
+    is_touching: hand.is_touching,
+    is_in_control: has_gesture or (hand.is_touching and hand.coast.is_over),
   }
-}
-
-// The track keeps up with the clock even while it's overridden, so that it never has to catch up.
-fn Channel.find_goal(edit self, now: Tick, is_playing: Bool, grip: Grip) -> Goal? {
-  streamed = @track.goal(now)
-  edit stored = @automation else return streamed
-  stored.tick(is_playing, @mode, grip)
 }
 
 fn Channel.record(edit self, before: Point, point: Point) -> HandEdit? {
