@@ -8,7 +8,7 @@ must only panic explicitly
 import ./src/automation { Automation }
 import ./src/channel { Channel }
 import ./src/friction
-import ./src/mix { is_extended, is_on_mix, is_too_early }
+import ./src/mix { is_extended, is_in_order, is_on_mix, is_too_early }
 import ./src/recorder
 import ./src/rules { keeps_rules }
 import ./src/settings
@@ -58,9 +58,15 @@ pub type Driver {
 }
   claim every method { @now >= old @now and @settings == old @settings }
   claim every channel in @channels { channel.is_at(@now) }
+  claim every channel in @channels { channel.is_in_step(@playhead, @is_playing, @settings) }
 
 pub fn Driver.new(chosen: Settings = Settings {}) -> Driver {
   claim result.settings == chosen and result.now == 0
+  claim result.playhead == 0 and not result.is_playing
+  claim every slider in 0..slider_count {
+    result.stored_mix(slider) is none and result.mode(slider) == :read
+  }
+
   claim every slider in 0..slider_count { result.targets(slider).is_empty() }
 
   Driver { settings: chosen, channels: [Channel(); slider_count] }
@@ -92,7 +98,7 @@ pub spec fn Driver.targets(self, slider: SliderIndex) -> [Target] {
 }
 
 spec fn Driver.differs_only_in_mix(self, before: Driver, slider: SliderIndex) -> Bool {
-  @now == before.now
+  (@now, @playhead, @is_playing) == (before.now, before.playhead, before.is_playing)
     and @channels[slider].differs_only_in_mix(before.channels[slider])
     and every other in 0..slider_count {
       other == slider or identical(@channels[other], before.channels[other])
@@ -102,6 +108,11 @@ spec fn Driver.differs_only_in_mix(self, before: Driver, slider: SliderIndex) ->
 // Stores a mix for a slider, timed from the scene's start. It overrides any streamed targets.
 pub fn Driver.load_mix(edit self, slider: SliderIndex, targets: [Target])
     fails Refusal | OutOfOrder {
+  claim fails == (old @is_playing or targets.is_empty() or not is_in_order(targets))
+  claim if fails { identical(self, old self) }
+  claim if succeeds { @stored_mix(slider) == targets and not @can_undo() }
+  claim @differs_only_in_stored_mix(old self, slider)
+
   if @is_playing { fail Refusal.playing }
   if targets.is_empty() { fail Refusal.empty_mix }
   check_order(targets)
@@ -110,17 +121,33 @@ pub fn Driver.load_mix(edit self, slider: SliderIndex, targets: [Target])
 }
 
 pub fn Driver.unload_mix(edit self, slider: SliderIndex) fails Refusal {
+  spec does_nothing = old @is_playing or (old self).stored_mix(slider) is none
+  claim fails == old @is_playing
+  claim if does_nothing {
+    identical(self, old self)
+  } else {
+    @stored_mix(slider) is none and not @can_undo()
+  }
+
+  claim @differs_only_in_stored_mix(old self, slider)
+
   if @is_playing { fail :playing }
-  if @channels[slider].automation.take() is not none { @forfeit_undo() }
+  if @channels[slider].automation is none { return }
+  @channels[slider].automation = none
+  @forfeit_undo()
 }
 
 // What a pass writes is in here once it has stopped.
 pub fn Driver.stored_mix(self, slider: SliderIndex) -> [Target]? {
-  stored = try @channels[slider].automation
-  stored.mix.targets[..]
+  claim if result is some(targets) { targets.size > 0 and is_in_order(targets) }
+
+  @channels[slider].stored_mix()
 }
 
 pub fn Driver.set_mode(edit self, slider: SliderIndex, mode: Mode) fails Refusal {
+  claim fails == old @is_playing
+  claim if fails { identical(self, old self) } else { @mode(slider) == mode }
+
   if @is_playing { fail :playing }
   @channels[slider].mode = mode
 }
@@ -129,6 +156,13 @@ pub fn Driver.mode(self, slider: SliderIndex) -> Mode { @channels[slider].mode }
 
 // Begins a pass, unless one is under way. Each tick then moves the playhead on by a millisecond.
 pub fn Driver.play(edit self) {
+  claim @is_playing and @playhead == old @playhead and @differs_only_in_automation(old self)
+  claim if old @is_playing { identical(self, old self) }
+  claim every slider in 0..slider_count {
+    @has_same_mixes(old self, slider)
+      and (old @is_playing or (@channels[slider].is_stopped() and not @is_out_of_room(slider)))
+  }
+
   if @is_playing { return }
 
   @is_playing = true
@@ -137,32 +171,45 @@ pub fn Driver.play(edit self) {
   }
 }
 
-// Ends any pass, and puts what it wrote into the mixes. This may allocate.
+// Ends any pass, and puts what it wrote into the mixes. This copies each one that was written.
 pub fn Driver.stop(edit self) {
-  @is_playing = false
-  if not @channels.any(channel => channel.automation is some(stored) and stored.has_written()) {
-    return
+  claim not @is_playing and @playhead == old @playhead and @differs_only_in_automation(old self)
+  claim every slider in 0..slider_count {
+    @channels[slider].has_kept_pass(old @channels[slider], (old self).has_written())
+      and @is_out_of_room(slider) == (old self).is_out_of_room(slider)
   }
 
-  for edit channel in @channels {
-    if edit channel.automation is some(stored) { stored.keep_pass() }
-  }
+  has_written = @has_written()
+  @is_playing = false
+  for edit channel in @channels { channel.end_pass(has_written) }
 }
 
 // While playing, this ends one pass and begins another.
 pub fn Driver.locate(edit self, time: Tick) {
+  claim @is_playing == old @is_playing and @playhead == time
+  claim @differs_only_in_automation(old self)
+  claim every slider in 0..slider_count {
+    @channels[slider].has_kept_pass(old @channels[slider], (old self).has_written())
+  }
+
   was_playing = @is_playing
   @stop()
   @playhead = time
-  for edit channel in @channels {
-    if edit channel.automation is some(stored) { stored.locate(time) }
-  }
+  for edit channel in @channels { channel.locate(time) }
 
   if was_playing { @play() }
 }
 
 // Takes back the latest pass that wrote anything, on all sliders.
 pub fn Driver.undo(edit self) fails Refusal {
+  claim fails == (old @is_playing or not (old self).can_undo())
+  claim if fails { identical(self, old self) } else { not @can_undo() }
+  claim @playhead == old @playhead and @differs_only_in_automation(old self)
+  claim every slider in 0..slider_count {
+    fails
+      or @stored_mix(slider) == ((old self).earlier_mix(slider) else (old self).stored_mix(slider))
+  }
+
   if @is_playing { fail :playing }
   if not @channels.any(channel => channel.automation?.earlier is not none) { fail :nothing_to_undo }
 
@@ -172,17 +219,59 @@ pub fn Driver.undo(edit self) fails Refusal {
 }
 
 fn Driver.forfeit_undo(edit self) {
-  for edit channel in @channels {
-    if edit channel.automation is some(stored) { stored.forfeit_undo() }
+  claim (@playhead, @is_playing) == (old @playhead, old @is_playing)
+  claim @differs_only_in_automation(old self)
+  claim every slider in 0..slider_count {
+    @stored_mix(slider) == (old self).stored_mix(slider) and @earlier_mix(slider) is none
   }
+
+  for edit channel in @channels { channel.forfeit_undo() }
+}
+
+// Whether any slider has written in this pass.
+internal fn Driver.has_written(self) -> Bool {
+  claim result == any channel in @channels { not channel.written().is_empty() }
+
+  @channels.any(channel => channel.automation is some(stored) and stored.has_written())
+}
+
+// What an undo would give a slider, or none if it would leave it alone.
+pub spec fn Driver.earlier_mix(self, slider: SliderIndex) -> [Target]? {
+  @channels[slider].earlier_mix()
+}
+
+pub spec fn Driver.can_undo(self) -> Bool {
+  any slider in 0..slider_count { @earlier_mix(slider) is not none }
+}
+
+spec fn Driver.has_same_mixes(self, before: Driver, slider: SliderIndex) -> Bool {
+  @stored_mix(slider) == before.stored_mix(slider)
+    and @earlier_mix(slider) == before.earlier_mix(slider)
+}
+
+spec fn Driver.differs_only_in_automation(self, before: Driver) -> Bool {
+  @now == before.now and every slider in 0..slider_count {
+    @channels[slider].differs_only_in_automation(before.channels[slider])
+  }
+}
+
+spec fn Driver.differs_only_in_stored_mix(self, before: Driver, slider: SliderIndex) -> Bool {
+  (@playhead, @is_playing) == (before.playhead, before.is_playing)
+    and @differs_only_in_automation(before)
+    and every other in 0..slider_count {
+      other == slider or @stored_mix(other) == before.stored_mix(other)
+    }
 }
 
 // Services every slider. Apply each response's power to its motor at once.
 pub fn Driver.tick(edit self, readings: [Reading; slider_count]) -> [Response; slider_count] {
+  spec is_moving = old @is_playing and old @playhead < last_tick
+  claim @is_playing == old @is_playing and @playhead == old @playhead + Int(is_moving)
+  claim every slider in 0..slider_count { @has_same_mixes(old self, slider) }
   claim every slider in 0..slider_count {
     spec before = (old @channels)[slider]
     spec after = @channels[slider]
-    keeps_rules(before, after, @now, readings[slider], @settings, result[slider])
+    keeps_rules(before, after, @now, is_moving, readings[slider], @settings, result[slider])
   }
 
   claim every slider in 0..slider_count {

@@ -2,9 +2,10 @@
 // it can be in, and is proved to return true. A session holds each tick's readings.
 
 import ./faders { Driver, Position, Reading, SliderIndex, slider_count }
-import ./src/mix { stands_at }
+import ./src/mix { level_at, stands_at }
 import ./src/physics {
-  Course, is_coasting, is_left_at, is_seen_to_stop, is_watched, stops_or_slows,
+  Course, is_coasting, is_left_at, is_seen_to_stop, is_watched, keeps_watching, sees_stop,
+  stops_or_slows,
 }
 import ./src/rules { lands, nears_rest }
 
@@ -44,14 +45,13 @@ pub fn arrived_slider_rests(
   place: Position,
   target: Position,
 ) -> Bool {
-  proved require session.size == 1000 and driver.stored_mix(slider) is none
-  proved require stands_at(driver.targets(slider), target, driver.now, driver.now + 1032)
+  proved require session.size == 1000 and stands_still(driver, slider, target, 1032)
   claim result
 
   var power = 0
   for at, readings in session {
     invariant driver.now == old driver.now + at
-    invariant driver.targets(slider) == (old driver).targets(slider)
+    invariant has_same_mix(driver, old driver, slider)
     invariant if driver.channel(slider).servo.is_resting() {
       power == 0
     } else {
@@ -88,14 +88,13 @@ pub fn stray_slider_sets_off(
   target: Position,
 ) -> Bool {
   proved require session.size == 75 and (target - place).abs() > driver.settings.tolerance + 7
-  proved require stands_at(driver.targets(slider), target, driver.now, driver.now + 107)
-  proved require driver.stored_mix(slider) is none
+  proved require stands_still(driver, slider, target, 107)
   proved require driver.channel(slider).servo.is_resting() and not driver.is_held(slider)
   claim result
 
   for at, readings in session {
     invariant driver.now == old driver.now + at and driver.settings == old driver.settings
-    invariant driver.targets(slider) == (old driver).targets(slider)
+    invariant has_same_mix(driver, old driver, slider)
     invariant driver.channel(slider).servo.is_resting() and not driver.is_held(slider)
     invariant driver.channel(slider).servo.ticks_to_land(place) <= 72.0 - 0.975 * F64(at)
 
@@ -129,15 +128,20 @@ pub fn moved_slider_makes_edit(
   for at, readings in session {
     invariant is_seen_to_stop(driver.channel(slider), place, at)
 
-    power = driver.tick(readings)[slider].power
-    if power != 0 or not is_near(driver, slider, place, 4) { return true }
+    spec before = driver.channel(slider)
+    response = driver.tick(readings)[slider]
+    proof sees_stop(before, driver.channel(slider), response, place, at)
+    if response.power != 0 or not is_near(driver, slider, place, 4) { return true }
   }
 
   for readings in later {
     invariant is_left_at(driver.channel(slider), place)
 
     was_held = driver.is_held(slider)
+    spec before = driver.channel(slider)
     response = driver.tick(readings)[slider]
+    spec after = driver.channel(slider)
+    proof keeps_watching(before, after, readings[slider], driver.settings, response, place)
     if response.hand_edit?.kind == :start { return true }
 
     // When a hold ends, the driver measures afresh from where the hand left the slider.
@@ -147,6 +151,73 @@ pub fn moved_slider_makes_edit(
   }
 
   true
+}
+
+// With no touch and no gesture, a pass leaves a slider's mix identical, however the slider jams and
+// whatever happens to the others.
+pub fn pass_without_hand_changes_nothing(
+  edit driver: Driver,
+  slider: SliderIndex,
+  session: [[Reading; slider_count]],
+) -> Bool {
+  proved require not driver.is_playing and not driver.is_held(slider)
+  claim result
+
+  before = copy driver
+  driver.play()
+  for readings in session {
+    invariant driver.stored_mix(slider) == (old driver).stored_mix(slider)
+    invariant driver.channel(slider).written().is_empty()
+      and not driver.channel(slider).is_writing()
+    invariant not driver.channel(slider).hand.is_touching
+    invariant not driver.channel(slider).recorder.is_recording()
+
+    if readings[slider].capacitance >= driver.settings.touch_capacitance { return true }
+    if driver.tick(readings)[slider].hand_edit is not none { return true }
+  }
+
+  driver.stop()
+  driver.stored_mix(slider) == before.stored_mix(slider)
+}
+
+// If a pass wrote anything, it can be undone, and every mix is then exactly as it was.
+pub fn undo_restores_every_mix(edit driver: Driver, session: [[Reading; slider_count]]) -> Bool {
+  proved require not driver.is_playing
+  claim result
+
+  before = copy driver
+  driver.play()
+  for readings in session {
+    invariant every slider in 0..slider_count {
+      driver.stored_mix(slider) == (old driver).stored_mix(slider)
+    }
+
+    _ = driver.tick(readings)
+  }
+
+  has_written = driver.has_written()
+  driver.stop()
+  if has_written {
+    driver.undo() catch _ { return false }
+  }
+
+  every slider in 0..slider_count { driver.stored_mix(slider) == before.stored_mix(slider) }
+}
+
+// Whether a streamed mix stays at this target for this long, or a stored one is stopped there.
+spec fn stands_still(driver: Driver, slider: SliderIndex, target: Position, ticks: Int) -> Bool {
+  if driver.stored_mix(slider) is some(targets) {
+    not driver.is_playing and level_at(targets, driver.playhead) == target
+  } else {
+    stands_at(driver.targets(slider), target, driver.now, driver.now + ticks)
+  }
+}
+
+spec fn has_same_mix(driver: Driver, before: Driver, slider: SliderIndex) -> Bool {
+  driver.targets(slider) == before.targets(slider)
+    and driver.stored_mix(slider) == before.stored_mix(slider)
+    and driver.is_playing == before.is_playing
+    and (driver.is_playing or driver.playhead == before.playhead)
 }
 
 fn is_near(driver: Driver, slider: SliderIndex, place: Position, distance: Int) -> Bool {

@@ -1,7 +1,10 @@
 // One slider's stored mix, and what a pass writes into it. A tick only writes to the draft, and the
 // mix itself isn't changed until the pass ends.
 
-import ./draft { Draft, splice }
+import ./draft { Draft, Written, splice }
+import ./mix { is_in_order }
+import ./pass_rules { keeps_pass, plays_mix, writes_by_mode, writes_only_for_hand }
+import ./stretches { drafted_level, is_draft_of, is_taken_from }
 import ./recorder { Point, Recorder }
 import ./settings { Settings }
 import ./stored { StoredMix }
@@ -31,12 +34,42 @@ pub type Automation {
   pub readonly earlier: StoredMix? = none,  // What an undo would bring back.
   phase: Phase = :following,
 }
+  claim is_draft_of(@mix.targets, @draft.points())
+  claim @phase.is_at(@mix.targets, @draft.points(), @mix.time, @mix.return_time)
+  claim if @earlier is some(earlier) { earlier.return_time == @mix.return_time }
+
+pub spec fn Automation.is_writing(self) -> Bool { @phase is :writing(_) }
+
+pub spec fn Automation.is_stopped(self) -> Bool {
+  @draft.points().is_empty() and @phase is :following | :out_of_room
+}
+
+// When the hold began, if it's one that may yet write, and otherwise the playhead.
+pub spec fn Automation.taken_at(self) -> Int {
+  if @phase is :held(takeover) { takeover.join.time } else { @mix.time }
+}
+
+pub spec fn Automation.was_touched(self) -> Bool {
+  @phase is :held(takeover) and takeover.is_touched
+}
+
+// Each position on the line that's being written, or none in a stretch's first tick.
+pub spec fn Automation.stroke(self) -> [Point] {
+  if @phase is :writing(recorder) { recorder.stroke } else { [] }
+}
 
 pub fn Automation.new(take targets: List<Target>, time: Tick, settings: Settings) -> Automation {
+  proved require targets.size > 0 and is_in_order(targets)
+  claim result.mix.targets == targets and result.earlier is none
+
   Automation { mix: StoredMix(targets, time, settings.return_time), draft: Draft(settings.room) }
 }
 
-pub fn Automation.locate(edit self, time: Tick) { @mix.locate(time) }
+pub fn Automation.locate(edit self, time: Tick) {
+  proved require @is_stopped()
+
+  @mix.locate(time)
+}
 
 pub fn Automation.begin_pass(edit self) { @phase = :following }
 
@@ -44,9 +77,13 @@ pub fn Automation.has_written(self) -> Bool { not @draft.points().is_empty() }
 
 pub fn Automation.is_out_of_room(self) -> Bool { @phase is :out_of_room }
 
-// Ends a pass in which some slider wrote. If this one didn't, an undo will leave it alone.
-pub fn Automation.keep_pass(edit self) {
-  @forfeit_undo()
+// If only other sliders wrote in this pass, an undo will leave this one alone.
+pub fn Automation.end_pass(edit self, has_any_written: Bool) {
+  proved require has_any_written or not @has_written()
+  claim keeps_pass(old self, self, has_any_written)
+
+  if not @is_out_of_room() { @phase = :following }
+  if has_any_written { @forfeit_undo() }
   if not @has_written() { return }
 
   spliced = StoredMix(splice(@mix.targets, @draft.points()), @mix.time, @mix.return_time)
@@ -55,6 +92,8 @@ pub fn Automation.keep_pass(edit self) {
 }
 
 pub fn Automation.undo(edit self) {
+  proved require @is_stopped()
+
   var earlier = @earlier.take() else return
   earlier.locate(@mix.time)
   @mix = earlier
@@ -64,29 +103,24 @@ pub fn Automation.forfeit_undo(edit self) { @earlier = none }
 
 // Returns where the slider should be, after moving on by a millisecond if the playhead has.
 pub fn Automation.tick(edit self, is_playing: Bool, mode: Mode, grip: Grip) -> Goal {
-  proved require not is_playing or @mix.time < last_tick
+  proved require if is_playing { @mix.time < last_tick } else { not @is_writing() }
+  claim never panics
+  claim plays_mix(old self, self, is_playing, result.now, result.ahead)
+  claim writes_by_mode(old self, self, is_playing, mode, grip)
+  claim writes_only_for_hand(old self, self, is_playing, mode, grip)
+  claim if @is_writing() {
+    result.now == grip.position and result.ahead == grip.position
+  }
 
   before = Target { time: @mix.time, position: @level() }
   if not is_playing { return Goal { now: before.position, ahead: before.position } }
 
   @mix.advance()
-  if mode != :read { @write(before, grip, mode) }
-
-  // There's no return yet to look ahead to, so a latched slider rests wherever it's left.
-  if @phase is :writing(_) { return Goal { now: grip.position, ahead: grip.position } }
-
-  Goal { now: @level(), ahead: @draft.return_level(@mix.time + lead_ticks) else @mix.level_ahead() }
-}
-
-// The mix at the playhead, as this pass has left it so far.
-fn Automation.level(self) -> Position { @draft.return_level(@mix.time) else @mix.level() }
-
-fn Automation.write(edit self, before: Target, grip: Grip, mode: Mode) {
   @phase.notice_hold(before, grip)
   here = Target { time: @mix.time, position: grip.position }
   match edit @phase {
     :following | :out_of_room => {}
-    :held(takeover) => if grip.is_in_control {
+    :held(takeover) => if mode != :read and grip.is_in_control {
       has_room = @mix.return_end() is some(end) and @draft.begin(takeover.join, here, end)
       @phase = if has_room { :writing(Recorder()) } else { :out_of_room }
     }
@@ -95,11 +129,26 @@ fn Automation.write(edit self, before: Target, grip: Grip, mode: Mode) {
       has_room = @mix.return_end() is some(end) and @draft.extend(is_bend, here, end)
       if not has_room {
         @phase = :out_of_room
-      } else if mode == :touch and not grip.is_held {
+      } else if mode != :latch and not grip.is_held {
         @phase = :following
       }
     }
   }
+
+  Goal { now: @level(), ahead: @level_ahead() }
+}
+
+// The mix at the playhead, as this pass has left it so far.
+fn Automation.level(self) -> Position {
+  claim result == drafted_level(@mix.targets, @draft.points(), @mix.time)
+
+  @draft.return_level(@mix.time) else @mix.level()
+}
+
+fn Automation.level_ahead(self) -> Position {
+  // There's no return yet to look ahead to, so a latched slider rests wherever it's left.
+  if @phase is :writing(_) { return @level() }
+  @draft.return_level(@mix.time + lead_ticks) else @mix.level_ahead()
 }
 
 // A hold with no touch may be a jam, so a finger that comes during one takes the slider afresh.
@@ -118,3 +167,34 @@ fn Phase.notice_hold(edit self, before: Target, grip: Grip) {
 }
 
 fn point_at(target: Target) -> Point { Point { time: target.time, position: target.position } }
+
+// Whether a pass can be in this phase, with these points written by this time.
+spec fn Phase.is_at(
+  self,
+  targets: [Target],
+  points: [Written],
+  time: Int,
+  return_time: Int,
+) -> Bool {
+  if points.size == 0 {
+    return match self {
+      :following | :out_of_room => true
+      :held(takeover) => takeover.join.time <= time and is_taken_from(targets, takeover.join)
+      :writing(_) => false
+    }
+  }
+
+  if points.size < 3 { return false }
+  (corner, latest) = (points[points.size - 3].target, points[points.size - 2].target)
+  latest.time <= time
+    and points[points.size - 1].target.time == latest.time + return_time
+    and match self {
+      :following | :out_of_room => true
+      :held(takeover) => latest.time <= takeover.join.time <= time
+        and takeover.join.position == drafted_level(targets, points, takeover.join.time)
+      :writing(recorder) => latest.time == time
+        and (recorder.stroke.is_empty()
+          or (recorder.stroke[0] == point_at(corner)
+            and recorder.stroke.last() == point_at(latest)))
+    }
+}

@@ -78,7 +78,7 @@ test "a pass agrees with the plain version" (seed: Int, mode: Mode) {
   (start, return_time) = (rng.below(100), 1 + rng.below([1, 5, 100][rng.below(3)]))
   var automation = Automation(targets, start, Settings { return_time })
   for grip in grips { _ = automation.tick(is_playing: true, mode, grip) }
-  automation.keep_pass()
+  automation.end_pass(has_any_written: true)
 
   for time, expected in plain_pass(targets, start, grips, mode, return_time) {
     expect (level_of(automation.mix.targets, time) - expected.position).abs() <= expected.slack
@@ -96,7 +96,7 @@ test "a finger that comes during a jam is joined to the mix where it touched" {
     _ = automation.tick(is_playing: true, :touch, grip)
   }
 
-  automation.keep_pass()
+  automation.end_pass(has_any_written: true)
   expect automation.mix.targets[1..3]
     == [Target { time: 400, position: 400 }, Target { time: 451, position: 100 }]
 }

@@ -1,13 +1,15 @@
 // All that the driver does for one slider.
 
 import ./automation { Automation, Grip, Mode }
+import ./draft { Written }
 import ./hand { Hand }
 import ./recorder { HandEdit, Point, Recorder }
 import ./rules
 import ./sensors { PositionFilter, is_filtered }
 import ./servo { Servo }
 import ./settings { Settings }
-import ./track { Goal, Track }
+import ./stretches { is_spliced }
+import ./track { Goal, Target, Track }
 import ./units { Position, Power, Reading, Tick, last_tick }
 
 // What comes of one tick, for one slider.
@@ -30,6 +32,7 @@ pub type Channel {
 }
   claim if @recorder.is_recording() { @servo.power == 0 and @hand.coast.is_over }
   claim if @position is none { @servo.is_idle() and not @recorder.is_recording() }
+  claim if @position is none { not @hand.coast.is_over }
   claim is_filtered(@filter.readings, @position)
 
 pub fn Channel.new() -> Channel { Channel {} }
@@ -37,6 +40,7 @@ pub fn Channel.new() -> Channel { Channel {} }
 // Whether its latest tick could have been at this time.
 pub spec fn Channel.is_at(self, time: Int) -> Bool {
   @track.is_at(time)
+    and (not @is_writing() or (@servo.is_idle() and @hand.coast.is_over))
     and if @recorder.stroke.last() is some(latest) {
       latest.time == time and @position == latest.position and @hand.has_slider()
     } else {
@@ -44,8 +48,84 @@ pub spec fn Channel.is_at(self, time: Int) -> Bool {
     }
 }
 
+// Whether any stored mix is at the driver's playhead, and has its settings.
+pub spec fn Channel.is_in_step(self, playhead: Tick, is_playing: Bool, settings: Settings) -> Bool {
+  stored = @automation else return true
+  stored.mix.time == playhead
+    and (is_playing or stored.is_stopped())
+    and stored.mix.return_time == settings.return_time
+    and stored.draft.room.size == settings.room
+}
+
 pub spec fn Channel.differs_only_in_mix(self, before: Channel) -> Bool {
   identical(self, Channel { ..before, track: @track })
+}
+
+pub spec fn Channel.differs_only_in_automation(self, before: Channel) -> Bool {
+  identical(self, Channel { ..before, automation: @automation })
+}
+
+pub spec fn Channel.is_writing(self) -> Bool { @automation is some(stored) and stored.is_writing() }
+
+pub spec fn Channel.is_stopped(self) -> Bool {
+  if @automation is some(stored) { stored.is_stopped() } else { true }
+}
+
+// What it has written in this pass.
+pub spec fn Channel.written(self) -> [Written] {
+  if @automation is some(stored) { stored.draft.points() } else { [] }
+}
+
+pub fn Channel.stored_mix(self) -> [Target]? {
+  stored = try @automation
+  stored.mix.targets[..]
+}
+
+pub spec fn Channel.earlier_mix(self) -> [Target]? {
+  stored = try @automation
+  earlier = try stored.earlier
+  earlier.targets[..]
+}
+
+// Whether its mix has what it wrote in a pass, and an undo would take back just that pass.
+pub spec fn Channel.has_kept_pass(self, before: Channel, has_any_written: Bool) -> Bool {
+  if before.written().is_empty() {
+    @stored_mix() == before.stored_mix()
+      and @earlier_mix() == if has_any_written { none } else { before.earlier_mix() }
+  } else {
+    before.stored_mix() is some(was)
+      and @stored_mix() is some(targets)
+      and is_spliced(was, before.written(), targets)
+      and targets.size <= was.size + before.written().size
+      and @earlier_mix() == was
+  }
+}
+
+pub fn Channel.end_pass(edit self, has_any_written: Bool) {
+  proved require has_any_written or @written().is_empty()
+  claim @has_kept_pass(old self, has_any_written) and @is_stopped()
+  claim @differs_only_in_automation(old self)
+
+  if edit @automation is some(stored) { stored.end_pass(has_any_written) }
+}
+
+pub fn Channel.locate(edit self, time: Tick) {
+  proved require @is_stopped()
+  claim @stored_mix() == (old self).stored_mix() and @earlier_mix() == (old self).earlier_mix()
+  claim @differs_only_in_automation(old self)
+  claim every settings: Settings {
+    every playhead: Tick {
+      if (old self).is_in_step(playhead, false, settings) { @is_in_step(time, false, settings) }
+    }
+  }
+
+  if edit @automation is some(stored) { stored.locate(time) }
+}
+
+pub fn Channel.forfeit_undo(edit self) {
+  claim @stored_mix() == (old self).stored_mix() and @earlier_mix() is none
+
+  if edit @automation is some(stored) { stored.forfeit_undo() }
 }
 
 pub fn Channel.tick(
@@ -58,6 +138,7 @@ pub fn Channel.tick(
   require now > 0
   proved require @is_at(now - 1)
   proved require if is_playing and @automation is some(stored) { stored.mix.time < last_tick }
+  proved require is_playing or not @is_writing()
   claim @is_at(now)
   claim never panics
   claim result.power == @servo.power
@@ -68,6 +149,8 @@ pub fn Channel.tick(
   claim rules.records_only_hands(old self, self, result)
   claim rules.watches_coast(old self, self)
   claim rules.retraces_hand(old self, self, result, now)
+  claim rules.plays_stored_mix(old self, self, is_playing, reading)
+  claim rules.writes_only_hands(old self, self, result, is_playing)
   claim rules.stays_at_rest(old self, self, result, settings.tolerance)
   claim rules.sets_off(old self, self, result, settings.tolerance)
   claim rules.winds_down(old self, self)
@@ -99,6 +182,10 @@ pub fn Channel.tick(
 
   @target = goal?.now
   @target_ahead = proof_only(goal?.ahead)
+  prove if @is_writing() {
+    @hand.coast.is_over and @target == @position and (@hand.has_slider() or @servo.is_idle())
+  }
+
   position = @position else return Response {}
 
   if gesture_from is some(from) {
@@ -129,6 +216,9 @@ fn Channel.record(edit self, before: Point, point: Point) -> HandEdit? {
 
 fn Channel.drive(edit self, goal: Goal?, position: Position, settings: Settings) {
   proved require not @recorder.is_recording() and @position == position
+  claim if (old @hand).has_slider() or ((old @servo).is_idle() and goal?.now == position) {
+    @servo.is_idle() and identical(@hand, old @hand)
+  }
 
   if goal is some(wanted) and not @hand.has_slider() {
     if @servo.follow(wanted, position, settings) is some(resistance) {

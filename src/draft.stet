@@ -2,13 +2,21 @@
 // join, the levels that were written, and the end of a return. Even the one that's being written is
 // whole after every change, so a stop or a lack of room can end it just as it stands.
 
+part proofs/draft
+
+import ./mix { is_in_order, has_passed, level_at, level_between, level_is_on_line, passed_count }
+import ./stretches {
+  ending, ends_with_stretch, is_draft_of, is_kept_or_written, kept_count, is_on_written_line,
+  is_spliced, is_taken_from,
+}
 import ./track { Target, position_between }
 import ./units { Position }
 
 // The old mix takes over again after a point that ends a return.
 pub data Written { target: Target, ends_return: Bool = false }
 
-pub type Draft { room: List<Written>, used: Size = 0 } where used <= room.size
+pub type Draft { pub readonly room: List<Written>, used: Size = 0 } where used <= room.size
+  claim @used == 0 or ends_with_stretch(@room[..@used])
 
 pub fn Draft.new(room: Size) -> Draft {
   Draft { room: List.filled(room, Written { target: Target { time: 0, position: 0 } }) }
@@ -18,9 +26,18 @@ pub fn Draft.points(self) -> [Written] { @room[..@used] }
 
 pub fn Draft.clear(edit self) { @used = 0 }
 
-// Begins a stretch, cutting short any return that it joins. This and `extend` return
-// false, and do nothing, if there's no room.
+// Begins a stretch, cutting short any return that it joins. This and `extend` return false, and do
+// nothing, if there's no room.
 pub fn Draft.begin(edit self, join: Target, first: Target, return_end: Target) -> Bool {
+  spec kept = kept_count((old self).points(), join.time)
+  claim result == (kept + 3 <= @room.size) and @room.size == old @room.size
+  claim @points()
+    == if result {
+      (old self).points()[..kept] + [Written { target: join }] + ending(first, return_end)
+    } else {
+      (old self).points()
+    }
+
   var at = @used
   if at > 0 and join.time <= @room[at - 1].target.time {
     at -= if join.time == @room[at - 2].target.time { 2 } else { 1 }
@@ -28,46 +45,75 @@ pub fn Draft.begin(edit self, join: Target, first: Target, return_end: Target) -
 
   if at + 3 > @room.size { return false }
   @room[at] = Written { target: join }
-  @end_with(at + 1, first, return_end)
+  @used = end_stretch(edit @room, at + 1, first, return_end)
   true
 }
 
 // Writes a level. The one before it is only kept if the line bends there.
 pub fn Draft.extend(edit self, is_bend: Bool, latest: Target, return_end: Target) -> Bool {
+  proved require @points().size > 0
+
+  spec kept = (old self).points().size - if is_bend { 1 } else { 2 }
+  claim result == (kept + 2 <= @room.size) and @room.size == old @room.size
+  claim @points()
+    == if result {
+      (old self).points()[..kept] + ending(latest, return_end)
+    } else {
+      (old self).points()
+    }
+
   if is_bend and @used == @room.size { return false }
-  @end_with(if is_bend { @used - 1 } else { @used - 2 }, latest, return_end)
+  @used = end_stretch(edit @room, if is_bend { @used - 1 } else { @used - 2 }, latest, return_end)
   true
 }
 
-fn Draft.end_with(edit self, at: Size, latest: Target, return_end: Target) {
-  @room[at] = Written { target: latest }
-  @room[at + 1] = Written { target: return_end, ends_return: true }
-  @used = at + 2
+// Returns how much of the room is then used.
+fn end_stretch(edit room: [Written], at: Size, latest: Target, return_end: Target) -> Size {
+  require at + 2 <= room.size
+
+  room[at] = Written { target: latest }
+  room[at + 1] = Written { target: return_end, ends_return: true }
+  at + 2
 }
 
 // The level of the latest return, or none if that's over by this time.
 pub fn Draft.return_level(self, time: Int) -> Position? {
+  proved require @points().is_empty() or @points()[@points().size - 2].target.time <= time
+
   if @used == 0 or time >= @room[@used - 1].target.time { return none }
   position_between(@room[@used - 2].target, @room[@used - 1].target, time)
 }
 
 // The mix with a pass's stretches in place of what it had there.
 pub fn splice(targets: [Target], points: [Written]) -> List<Target> {
+  proved require targets.size > 0 and is_in_order(targets) and is_draft_of(targets, points)
+  claim result.size > 0 and is_in_order(result)
+  claim result.size <= targets.size + points.size
+  claim is_spliced(targets, points, result)
+
   var spliced = List<Target>(), next = 0, is_in_stretch = false
   spliced.reserve(targets.size + points.size)
-  for point in points {
-    while next < targets.size and targets[next].time <= point.target.time {
-      if not is_in_stretch and targets[next].time < point.target.time {
-        spliced.push(targets[next])
-      }
+  proof starts_splice(targets, points)
+  for at, point in points {
+    invariant is_done_to(targets, points, spliced, next, at) and 0 <= next <= targets.size
+    invariant is_in_stretch == is_inside(points, at)
 
+    while next < targets.size and targets[next].time < point.target.time {
+      invariant is_done_to(targets, points, spliced, next, at) and 0 <= next <= targets.size
+
+      proof passes_target(targets, points, spliced, next, at)
+      if not is_in_stretch { spliced.push(targets[next]) }
       next += 1
     }
 
+    proof writes_point(targets, points, spliced, next, at)
     spliced.push(point.target)
+    if next < targets.size and targets[next].time == point.target.time { next += 1 }
     is_in_stretch = not point.ends_return
   }
 
+  proof keeps_rest(targets, points, spliced, next)
   spliced.extend(targets[next..])
+  proof finishes_splice(targets, points, spliced)
   spliced
 }

@@ -45,6 +45,52 @@ spec fn is_on_line(from: Target, to: Target, time: Int, position: Int) -> Bool {
   (position * (to.time - from.time) - weighted).abs() < to.time - from.time
 }
 
+// The very count that a stored mix plays at this time. `is_on_mix` allows for any rounding.
+pub spec fn level_at(targets: [Target], time: Int) -> Int {
+  opaque
+
+  passed = passed_count(targets, time)
+  if targets.is_empty() { return 0 }
+  if passed == 0 { return targets[0].position }
+  if passed == targets.size { return targets[passed - 1].position }
+  level_between(targets[passed - 1], targets[passed], time)
+}
+
+pub spec fn level_between(from: Target, to: Target, time: Int) -> Int {
+  opaque
+
+  if time <= from.time or to.time <= from.time { return from.position }
+  from.position + (to.position - from.position) * (time - from.time) / (to.time - from.time)
+}
+
+// How many targets are no later than this time.
+pub spec fn passed_count(targets: [Target], time: Int) -> Int {
+  claim has_passed(targets, result, time)
+
+  last = targets.last() else return 0
+  if last.time <= time { targets.size } else { passed_count(targets[..targets.size - 1], time) }
+}
+
+pub spec fn has_passed(targets: [Target], count: Int, time: Int) -> Bool {
+  0 <= count <= targets.size
+    and (count == 0 or targets[count - 1].time <= time)
+    and (count == targets.size or time < targets[count].time)
+}
+
+pub proof fn level_is_on_line(targets: [Target], passed: Int, time: Int) {
+  require targets.size > 0, is_in_order(targets), has_passed(targets, passed, time)
+  claim level_at(targets, time)
+    == if passed == 0 {
+      targets[0].position
+    } else if passed == targets.size {
+      targets[passed - 1].position
+    } else {
+      level_between(targets[passed - 1], targets[passed], time)
+    }
+
+  prove passed == passed_count(targets, time)
+}
+
 // Whether the mix is at this position all through these times.
 pub spec fn stands_at(targets: [Target], position: Position, from: Int, to: Int) -> Bool {
   every time in from..=to {

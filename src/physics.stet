@@ -1,7 +1,9 @@
 // How a real slider coasts, for the proof that coasting makes no edit. The driver doesn't use this.
 
-import ./channel { Channel }
-import ./units { Position, max_position }
+import ./channel { Channel, Response }
+import ./rules { gives_back, obeys_touch, records_every_hand, watches_coast }
+import ./settings { Settings }
+import ./units { Position, Reading, max_position }
 
 // Where a slider really is in each tick, in hundredths of a count from the end that it's leaving.
 pub data Course { places: List<u32>, is_upward: Bool }
@@ -90,6 +92,21 @@ pub spec fn is_seen_to_stop(channel: Channel, place: Position, ticks: Size) -> B
         }))
 }
 
+pub proof fn sees_stop(
+  before: Channel,
+  after: Channel,
+  response: Response,
+  place: Position,
+  ticks: Size,
+) {
+  require ticks < 65, is_seen_to_stop(before, place, ticks)
+  require obeys_touch(after, response, false), watches_coast(before, after)
+  require records_every_hand(before, after, response)
+  claim if after.servo.power == 0 and is_there(after.position, place) {
+    is_seen_to_stop(after, place, ticks + 1)
+  }
+}
+
 // Whether the driver is watching for a hand to move a slider from this place.
 pub spec fn is_left_at(channel: Channel, place: Position) -> Bool {
   not channel.recorder.is_recording()
@@ -98,6 +115,26 @@ pub spec fn is_left_at(channel: Channel, place: Position) -> Bool {
     and channel.hand.coast.is_over
     and is_there(channel.hand.anchor, place)
     and (not channel.hand.has_slider() or channel.servo.is_idle())
+}
+
+pub proof fn keeps_watching(
+  before: Channel,
+  after: Channel,
+  reading: Reading,
+  settings: Settings,
+  response: Response,
+  place: Position,
+) {
+  require is_left_at(before, place), after.position is not none
+  require obeys_touch(after, response, false), watches_coast(before, after)
+  require records_every_hand(before, after, response), gives_back(before, after, reading, settings)
+
+  spec is_let_go = before.hand.has_slider() and not after.hand.has_slider()
+  claim if response.hand_edit?.kind != :start and not is_let_go {
+    after.position is some(position)
+      and (position - place).abs() <= 12
+      and (after.servo.power != 0 or is_left_at(after, place))
+  }
 }
 
 spec fn is_there(position: Position?, place: Position) -> Bool {

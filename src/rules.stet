@@ -1,8 +1,10 @@
 // The rules that each tick is proved to keep, for one slider. None of this runs.
 
+import ./automation { Grip }
 import ./channel { Channel, Response }
 import ./coast { Coast }
 import ./mix { is_on_mix }
+import ./pass_rules { plays_mix, writes_by_mode }
 import ./recorder { Point, is_straight }
 import ./sensors { is_filtered }
 import ./servo { Servo }
@@ -13,6 +15,7 @@ pub spec fn keeps_rules(
   before: Channel,
   after: Channel,
   now: Tick,
+  is_playing: Bool,
   reading: Reading,
   settings: Settings,
   response: Response,
@@ -25,6 +28,8 @@ pub spec fn keeps_rules(
     and records_only_hands(before, after, response)
     and watches_coast(before, after)
     and retraces_hand(before, after, response, now)
+    and plays_stored_mix(before, after, is_playing, reading)
+    and writes_only_hands(before, after, response, is_playing)
     and stays_at_rest(before, after, response, settings.tolerance)
     and sets_off(before, after, response, settings.tolerance)
     and winds_down(before, after)
@@ -190,6 +195,47 @@ pub spec fn retraces_hand(before: Channel, after: Channel, response: Response, n
   corner = Point { time: made.time, position: made.position }
   (made.kind == :start or (earlier.last() == corner and is_straight(earlier)))
     and stroke == if made.kind == :end { [] } else { [corner, here] }
+}
+
+// A stored mix gives the target. A hand is in control of what's written during a gesture, or if
+// it's touching and the wait after the motor is over.
+pub spec fn plays_stored_mix(
+  before: Channel,
+  after: Channel,
+  is_playing: Bool,
+  reading: Reading,
+) -> Bool {
+  if after.mode != before.mode { return false }
+  from = before.automation else return after.automation is none
+  to = after.automation else return false
+  (is_touching, is_moved) = (after.hand.is_touching, is_moved_by_hand(before, after))
+  grip = Grip {
+    position: after.position else reading.position,
+    is_held: is_touching or is_moved or before.hand.hold_left > 1,
+    is_touching,
+    is_in_control: before.recorder.is_recording()
+      or is_moved
+      or (is_touching and after.hand.coast.is_over),
+  }
+
+  plays_mix(from, to, is_playing, after.target, after.target_ahead)
+    and writes_by_mode(from, to, is_playing, before.mode, grip)
+}
+
+// Neither the motor's movement nor a jam is ever written, and the motor is off while a hand's is.
+pub spec fn writes_only_hands(
+  before: Channel,
+  after: Channel,
+  response: Response,
+  is_playing: Bool,
+) -> Bool {
+  if after.written() == before.written() and not after.is_writing() { return true }
+  is_begun = before.mode != :read and (after.hand.is_touching or after.recorder.is_recording())
+  is_playing
+    and (before.is_writing() or is_begun)
+    and unpowered_ticks(before) >= 64
+    and after.hand.coast.is_over
+    and (response.power == 0 or not after.is_writing())
 }
 
 // A slider resting within tolerance stays unpowered, though it may read up to 4 counts outside it.

@@ -91,6 +91,7 @@ pub fn Servo.follow(edit self, goal: Goal, position: Position, settings: Setting
   spec way = way_to_move(position, goal, settings.tolerance)
   claim is_gentle(old self, self)
   claim lands(old self, self, position)
+  claim if (old self).is_idle() and goal.now == position { @is_idle() and result is none }
   claim if goal.now == goal.ahead { nears_rest(old self, self, position) }
   claim if (old self).is_resting() and @landing_left() == 0 and result is none {
     (@power > 0) == (way == :up)

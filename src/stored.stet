@@ -1,6 +1,6 @@
 // A mix that's kept, and read at the playhead. Only placing the playhead searches it.
 
-import ./mix { is_in_order, is_on_mix }
+import ./mix { is_in_order, is_on_mix, level_at }
 import ./settings { ReturnTime }
 import ./track { OutOfOrder, Target, lead_ticks, position_at }
 import ./units { Position, Tick, last_tick }
@@ -29,6 +29,7 @@ spec fn Cursor.is_at(self, targets: [Target], time: Int) -> Bool {
     and (@index == 0 or targets[@index].time <= time)
     and every at in @index + 1..targets.size { targets[at].time > time }
     and is_on_mix(targets, time, @level)
+    and @level == level_at(targets, time)
 }
 
 pub type StoredMix {
@@ -47,7 +48,7 @@ pub fn check_order(targets: [Target]) fails OutOfOrder {
   claim succeeds == is_in_order(targets)
 
   for at in 1..targets.size {
-    invariant is_in_order(targets[..at])
+    invariant is_in_order(targets.first_items(at))
 
     (latest, time) = (targets[at - 1].time, targets[at].time)
     if time <= latest { fail OutOfOrder { time, latest } }
@@ -56,6 +57,7 @@ pub fn check_order(targets: [Target]) fails OutOfOrder {
 
 pub fn StoredMix.new(take targets: List<Target>, time: Tick, return_time: ReturnTime) -> StoredMix {
   proved require targets.size > 0 and is_in_order(targets)
+  claim result.targets == targets and result.time == time and result.return_time == return_time
 
   (now, ahead) = (Cursor(targets, time), Cursor(targets, time + lead_ticks))
   after_return = Cursor(targets, time + return_time)

@@ -1,6 +1,8 @@
 // One slider's part of the mix: timed targets, joined by straight lines.
 
-import ./mix { is_extended, is_in_order, is_on_mix, is_too_early }
+import ./mix {
+  is_extended, is_in_order, is_on_mix, is_too_early, level_at, level_between, level_is_on_line,
+}
 import ./units { Position, Tick }
 
 // A glide trails what it aims at by this many ticks, so it aims this far ahead.
@@ -90,6 +92,7 @@ pub fn position_at(targets: [Target], edit cursor: Size, time: Int) -> Position 
   claim cursor <= old cursor + 33  // So a tick takes no longer for a longer mix.
   claim cursor == 0 or targets[cursor].time <= time
   claim is_on_mix(targets, time, result)
+  claim result == level_at(targets, time)
 
   while cursor + 1 < targets.size and targets[cursor + 1].time <= time {
     invariant cursor == old cursor or targets[cursor].time >= time - 33 + cursor - old cursor
@@ -98,6 +101,7 @@ pub fn position_at(targets: [Target], edit cursor: Size, time: Int) -> Position 
   }
 
   from = targets[cursor]
+  proof level_is_on_line(targets, if time < from.time { 0 } else { cursor + 1 }, time)
   to = targets.get(cursor + 1) else return from.position
   if time <= from.time { return from.position }
   position_between(from, to, time)
@@ -105,6 +109,7 @@ pub fn position_at(targets: [Target], edit cursor: Size, time: Int) -> Position 
 
 pub fn position_between(from: Target, to: Target, time: Int) -> Position {
   require from.time <= time < to.time
+  claim result == level_between(from, to, time)
 
   from.position + (to.position - from.position) * (time - from.time) / (to.time - from.time)
 }

@@ -1,0 +1,154 @@
+// The rules that a pass is proved to keep, for one slider's stored mix. None of this runs.
+
+import ./automation { Automation, Grip, Mode }
+import ./mix { is_on_mix, level_at }
+import ./recorder { Point, is_straight }
+import ./stretches { drafted_level, is_spliced }
+import ./units { Position, last_tick }
+
+// A tick leaves the mix alone. The slider follows that, or the return that has been written over
+// it.
+pub spec fn plays_mix(
+  before: Automation,
+  after: Automation,
+  is_playing: Bool,
+  now: Position?,
+  ahead: Position?,
+) -> Bool {
+  opaque
+
+  (targets, points, time) = (after.mix.targets, after.draft.points(), after.mix.time)
+  lead = if is_playing and not after.is_writing() { 32 } else { 0 }
+  has_same_limits(before, after)
+    and targets == before.mix.targets
+    and identical(after.earlier, before.earlier)
+    and time == before.mix.time + Int(is_playing)
+    and (is_playing or identical(after, before))
+    and now is some(level)
+    and level == drafted_level(targets, points, time)
+    and ahead is some(next)
+    and next == drafted_level(targets, points, time + lead)
+    and (after.has_written() or is_on_mix(targets, time, now))
+}
+
+spec fn has_same_limits(before: Automation, after: Automation) -> Bool {
+  after.mix.return_time == before.mix.return_time
+    and after.draft.room.size == before.draft.room.size
+}
+
+// Nothing is written, and no latch is set, until a hand is surely in control in a pass.
+pub spec fn writes_only_for_hand(
+  before: Automation,
+  after: Automation,
+  is_playing: Bool,
+  mode: Mode,
+  grip: Grip,
+) -> Bool {
+  before.is_writing()
+    or (is_playing and mode != :read and grip.is_held and grip.is_in_control)
+    or (after.draft.points() == before.draft.points() and not after.is_writing())
+}
+
+// Once a hand is in control, every position is written until its hold ends, or in latch mode until
+// the pass does, unless the room runs out.
+pub spec fn writes_by_mode(
+  before: Automation,
+  after: Automation,
+  is_playing: Bool,
+  mode: Mode,
+  grip: Grip,
+) -> Bool {
+  opaque
+
+  (earlier, points) = (before.draft.points(), after.draft.points())
+  if not is_playing { return true }
+  if before.is_out_of_room() { return after.is_out_of_room() and points == earlier }
+
+  is_due = before.is_writing() or (mode != :read and grip.is_held and grip.is_in_control)
+  if not is_due {
+    return not after.is_out_of_room()
+      and after.taken_at() == (if grip.is_held { join_time(before, grip) } else { after.mix.time })
+      and after.was_touched() == (grip.is_held and (grip.is_touching or before.was_touched()))
+  }
+
+  if after.is_out_of_room() {
+    needed = if before.is_writing() { 1 } else { 3 }
+    return points == earlier
+      and (points.size + needed > after.draft.room.size
+        or after.mix.time + after.mix.return_time > last_tick)
+  }
+
+  after.is_writing() == (grip.is_held or mode == :latch)
+    and after.taken_at() == after.mix.time
+    and ends_with_return(after, grip.position)
+    and if before.is_writing() {
+      extends_stretch(before, after, grip.position)
+    } else {
+      begins_stretch(before, after, join_time(before, grip))
+    }
+}
+
+// A hand took the slider just before its hold began, or just before it first touched in that hold.
+spec fn join_time(before: Automation, grip: Grip) -> Int {
+  if grip.is_touching and not before.was_touched() { before.mix.time } else { before.taken_at() }
+}
+
+// The latest level is the slider's position, and a line runs from it to the old mix.
+spec fn ends_with_return(after: Automation, position: Position) -> Bool {
+  points = after.draft.points()
+  if points.size < 3 { return false }
+  (latest, end) = (points[points.size - 2].target, points[points.size - 1].target)
+  latest.time == after.mix.time
+    and latest.position == position
+    and end.time == latest.time + after.mix.return_time
+    and end.position == level_at(after.mix.targets, end.time)
+}
+
+// The join is on the mix as this pass had left it, and all that was written before the join stays.
+spec fn begins_stretch(before: Automation, after: Automation, time: Int) -> Bool {
+  (earlier, points) = (before.draft.points(), after.draft.points())
+  kept = points.size - 3
+  0 <= kept <= earlier.size
+    and points[..kept] == earlier[..kept]
+    and (kept == earlier.size or earlier[kept].target.time >= time)
+    and points[kept].target.time == time
+    and points[kept].target.position == drafted_level(before.mix.targets, earlier, time)
+    and after.stroke().is_empty()
+}
+
+// The latest line either grows or bends, and passes within 8 counts of each position along it.
+spec fn extends_stretch(before: Automation, after: Automation, position: Position) -> Bool {
+  (earlier, points) = (before.draft.points(), after.draft.points())
+  if points.size < 3 or not (earlier.size <= points.size <= earlier.size + 1) { return false }
+  corner = points[points.size - 3].target
+  start = Point { time: corner.time, position: corner.position }
+  passed = if points.size == earlier.size { before.stroke() } else { [start] }
+  stroke = passed + [Point { time: after.mix.time, position }]
+  points[..points.size - 2] == earlier[..points.size - 2]
+    and stroke[0] == start
+    and is_straight(stroke)
+    and (not after.is_writing() or after.stroke() == stroke)
+}
+
+// A stop puts the stretches into the mix. If any slider wrote, the old mix is what an undo
+// restores.
+pub spec fn keeps_pass(before: Automation, after: Automation, has_any_written: Bool) -> Bool {
+  (was, mix) = (before.mix.targets, after.mix.targets)
+  after.is_stopped()
+    and has_same_limits(before, after)
+    and after.mix.time == before.mix.time
+    and after.is_out_of_room() == before.is_out_of_room()
+    and if before.has_written() {
+      is_spliced(was, before.draft.points(), mix)
+        and mix.size <= was.size + before.draft.points().size
+        and after.earlier is some(earlier)
+        and earlier.targets == was
+    } else {
+      mix == was
+        and if has_any_written {
+          after.earlier is none
+        } else {
+          identical(after.earlier, before.earlier)
+        }
+    }
+}
