@@ -4,10 +4,10 @@
 import ./draft { Draft, Written, splice }
 import ./mix { is_in_order }
 import ./pass_rules { keeps_pass, plays_mix, writes_by_mode, writes_only_for_hand }
-import ./stretches { drafted_level, is_draft_of, is_taken_from }
 import ./recorder { Point, Recorder }
 import ./settings { Settings }
 import ./stored { StoredMix }
+import ./stretches { drafted_level, is_draft_of, is_taken_from }
 import ./track { Goal, Target, lead_ticks }
 import ./units { Position, Tick, last_tick }
 

@@ -4,10 +4,10 @@
 
 part proofs/draft
 
-import ./mix { is_in_order, has_passed, level_at, level_between, level_is_on_line, passed_count }
+import ./mix { has_passed, is_in_order, level_at, level_between, level_is_on_line, passed_count }
 import ./stretches {
-  ending, ends_with_stretch, is_draft_of, is_kept_or_written, kept_count, is_on_written_line,
-  is_spliced, is_taken_from,
+  ending, ends_with_stretch, is_draft_of, is_kept_or_written, is_on_written_line, is_spliced,
+  is_taken_from, kept_count,
 }
 import ./track { Target, position_between }
 import ./units { Position }
@@ -93,14 +93,12 @@ pub fn splice(targets: [Target], points: [Written]) -> List<Target> {
 
   var spliced = List<Target>(), next = 0, is_in_stretch = false
   spliced.reserve(targets.size + points.size)
-  proof starts_splice(targets, points)
   for at, point in points {
-    invariant is_done_to(targets, points, spliced, next, at) and 0 <= next <= targets.size
+    // What's been built so far is in order, and each of its lines is written or kept.
+    invariant is_done_to(targets, points, spliced, next, at)
     invariant is_in_stretch == is_inside(points, at)
 
     while next < targets.size and targets[next].time < point.target.time {
-      invariant is_done_to(targets, points, spliced, next, at) and 0 <= next <= targets.size
-
       proof passes_target(targets, points, spliced, next, at)
       if not is_in_stretch { spliced.push(targets[next]) }
       next += 1

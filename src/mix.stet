@@ -87,8 +87,6 @@ pub proof fn level_is_on_line(targets: [Target], passed: Int, time: Int) {
     } else {
       level_between(targets[passed - 1], targets[passed], time)
     }
-
-  prove passed == passed_count(targets, time)
 }
 
 // Whether the mix is at this position all through these times.

@@ -48,8 +48,6 @@ pub fn check_order(targets: [Target]) fails OutOfOrder {
   claim succeeds == is_in_order(targets)
 
   for at in 1..targets.size {
-    invariant is_in_order(targets.first_items(at))
-
     (latest, time) = (targets[at - 1].time, targets[at].time)
     if time <= latest { fail OutOfOrder { time, latest } }
   }

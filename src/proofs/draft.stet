@@ -58,10 +58,6 @@ spec fn is_done_to(
     }
 }
 
-proof fn starts_splice(targets: [Target], points: [Written]) {
-  claim is_done_to(targets, points, [], 0, 0)
-}
-
 proof fn passes_target(
   targets: [Target],
   points: [Written],
@@ -79,10 +75,7 @@ proof fn passes_target(
   }
 
   if is_inside(points, at) { return }
-  level_is_on_line(targets, next + 1, targets[next].time)
-  prove is_taken_from(targets, targets[next])
   if spliced.last() is some(last) { keeps_line(targets, points, next, at, last, targets[next]) }
-  stays_sound(targets, points, spliced, targets[next])
 }
 
 proof fn writes_point(targets: [Target], points: [Written], spliced: [Target], next: Int, at: Int) {
@@ -99,16 +92,10 @@ proof fn writes_point(targets: [Target], points: [Written], spliced: [Target], n
 
   claim is_done_to(targets, points, spliced + [point], after, at + 1)
 
-  if is_inside(points, at) {
-    writes_line(targets, points, at)
-  } else if spliced.last() is some(last) {
+  // Inside a stretch, the new line is just what was written.
+  if not is_inside(points, at) and spliced.last() is some(last) {
     keeps_line(targets, points, next, at, last, point)
-  } else {
-    level_is_on_line(targets, after, point.time)
-    prove is_sound_start(targets, points, point)
   }
-
-  stays_sound(targets, points, spliced, point)
 }
 
 proof fn keeps_rest(targets: [Target], points: [Written], spliced: [Target], next: Int) {
@@ -120,7 +107,6 @@ proof fn keeps_rest(targets: [Target], points: [Written], spliced: [Target], nex
   if next == targets.size { return }
   passes_target(targets, points, spliced, next, points.size)
   keeps_rest(targets, points, spliced + [targets[next]], next + 1)
-  prove spliced + [targets[next]] + targets[next + 1..] == spliced + targets[next..]
 }
 
 proof fn finishes_splice(targets: [Target], points: [Written], spliced: [Target]) {
@@ -128,62 +114,6 @@ proof fn finishes_splice(targets: [Target], points: [Written], spliced: [Target]
   require is_done_to(targets, points, spliced, targets.size, points.size)
   claim 0 < spliced.size <= targets.size + points.size and is_in_order(spliced)
   claim is_spliced(targets, points, spliced)
-
-  prove every time: Int {
-    is_kept_or_written(targets, points, time, level_at(spliced, time))
-  } by {
-    is_sound_at(targets, points, spliced, time)
-  }
-}
-
-proof fn is_sound_at(targets: [Target], points: [Written], spliced: [Target], time: Int) {
-  require can_splice(targets, points)
-  require is_done_to(targets, points, spliced, targets.size, points.size)
-  claim is_kept_or_written(targets, points, time, level_at(spliced, time))
-
-  prove spliced.size > 0 and is_sound(targets, points, spliced)
-
-  passed = passed_count(spliced, time)
-  level_is_on_line(spliced, passed, time)
-  if passed == 0 {
-    level_is_on_line(targets, 0, time)
-    prove every at in 1..points.size { not is_on_written_line(points, at, time) }
-  } else if passed == spliced.size {
-    level_is_on_line(targets, targets.size, time)
-    level_is_on_line(targets, targets.size, spliced[passed - 1].time)
-    prove every at in 1..points.size { not is_on_written_line(points, at, time) }
-  } else {
-    (from, to) = (spliced[passed - 1], spliced[passed])
-    prove is_sound_line(targets, points, from, to)
-    prove is_kept_or_written(targets, points, time, level_between(from, to, time))
-  }
-}
-
-proof fn stays_sound(targets: [Target], points: [Written], spliced: [Target], added: Target) {
-  require is_sound(targets, points, spliced)
-  require if spliced.last() is some(last) {
-    last.time < added.time and is_sound_line(targets, points, last, added)
-  } else {
-    is_sound_start(targets, points, added)
-  }
-
-  claim is_sound(targets, points, spliced + [added])
-}
-
-proof fn writes_line(targets: [Target], points: [Written], at: Int) {
-  require can_splice(targets, points), at < points.size, is_inside(points, at)
-
-  spec (from, to) = (points[at - 1].target, points[at].target)
-  claim is_sound_line(targets, points, from, to)
-
-  prove every time in from.time..to.time {
-    is_kept_or_written(targets, points, time, level_between(from, to, time))
-  } by {
-    prove is_on_written_line(points, at, time)
-    prove every other in 1..points.size {
-      other == at or not is_on_written_line(points, other, time)
-    }
-  }
 }
 
 // Both ends are on one line of the old mix, and between the same two stretches.
@@ -207,7 +137,6 @@ proof fn keeps_line(
     is_kept_or_written(targets, points, time, level_between(from, to, time))
   } by {
     stays_near(targets, next, from, to, time)
-    prove every other in 1..points.size { not is_on_written_line(points, other, time) }
   }
 }
 
@@ -218,16 +147,7 @@ proof fn stays_near(targets: [Target], next: Int, from: Target, to: Target, time
   require next == targets.size or to.time <= targets[next].time
   claim (level_between(from, to, time) - level_at(targets, time)).abs() <= 1
 
-  ends_line = next < targets.size and to.time == targets[next].time
-  level_is_on_line(targets, next, from.time)
-  level_is_on_line(targets, next, time)
-  level_is_on_line(targets, if ends_line { next + 1 } else { next }, to.time)
-  if ends_line { prove to.position == targets[next].position }
-  if 0 < next < targets.size {
-    cuts_line(targets[next - 1], targets[next], from, to, time)
-  } else {
-    prove from.position == to.position
-  }
+  if 0 < next < targets.size { cuts_line(targets[next - 1], targets[next], from, to, time) }
 }
 
 // The cut line's ends were rounded the same way as its own levels are, so the errors don't add up.
@@ -239,16 +159,11 @@ proof fn cuts_line(first: Target, last: Target, from: Target, to: Target, time: 
 
   (rise, run) = ((last.position - first.position).abs(), last.time - first.time)
   (start, middle, end) = (from.time - first.time, time - first.time, to.time - first.time)
-  way = if last.position >= first.position { 1 } else { -1 }
-  (low, high) = (rise * start / run, rise * end / run)
   rounds_toward_start(first, last, from.time)
   rounds_toward_start(first, last, to.time)
   rounds_toward_start(first, last, time)
   rounds_toward_start(from, to, time)
   cuts_rising_line(rise, run, start, middle, end)
-  prove from.position == first.position + way * low
-  prove to.position == first.position + way * high
-  prove (to.position - from.position).abs() == high - low
 }
 
 proof fn rounds_toward_start(from: Target, to: Target, time: Int) {
@@ -271,12 +186,11 @@ proof fn cuts_rising_line(rise: Int, run: Int, start: Int, middle: Int, end: Int
   (gone, left, span) = (middle - start, end - middle, end - start)
   weighted = low * left + high * gone
   prove low <= high
-  prove cut * span <= weighted < (cut + 1) * span
   prove low * run * left <= rise * start * left < (low + 1) * run * left
   prove high * run * gone <= rise * end * gone <= (high + 1) * run * gone
+
+  // Each end is rounded down by less than a count, and so is their weighted mean.
   prove weighted * run <= rise * middle * span < (weighted + span) * run
   prove whole * run * span <= rise * middle * span < (whole + 1) * run * span
   prove cut * span * run <= weighted * run < (cut + 1) * span * run
-  prove cut * (span * run) < (whole + 1) * (span * run)
-  prove whole * (span * run) < (cut + 2) * (span * run)
 }
