@@ -1,6 +1,7 @@
 // What touch mode writes into a mix, and what read mode doesn't.
 
 import faders { Driver, Mode, Settings }
+import ./bench { Bench }
 import ./scene {
   dip, is_flat, level_at, mix_of, play_until, runs_straight, scene, scene_studio, targets_of,
 }
@@ -114,4 +115,44 @@ test "a mode is read at first, outlasts a mix, and can't be changed while playin
   driver.play()
   expect driver.set_mode(0, :touch) fails :playing
   expect driver.mode(0) == :read and driver.mode(1) == :touch
+}
+
+test "what's written retraces a hand within 8 counts, in about as few points as its edits" {
+  var studio = scene_studio(each(0..30), :touch), path = List<Int>()
+  studio.grab(0)
+  studio.driver.play()
+  for time in 0..3000 {
+    studio.drag(0, (6.0 * (F64(time) / 150.0).sin()).round().to_int_clamped(), 1)
+    path.push(studio.driver.position(0) else panic("it has been read"))
+  }
+
+  studio.driver.stop()
+  mix = mix_of(studio)
+  for at, position in path { expect level_at(mix, at + 1).is_near(F64(position), 8.0) }
+  expect 20 <= mix.size <= scene.size + studio.edits[0].size + 8
+}
+
+test "a return takes the chosen time, however short or long" {
+  (return_time, level) = each((1, 1050), (5000, 3000))
+  var bench = Bench(Settings { return_time })
+  bench.driver.load_mix(0, scene)
+  bench.driver.set_mode(0, :touch)
+  bench.driver.play()
+  bench.feed(1000, capacitance: 1000, ticks: 49)
+  bench.driver.play()  // This doesn't begin another pass.
+  bench.feed(1000, ticks: 100)
+  bench.driver.stop()
+  expect bench.driver.stored_mix(0) is some(mix) and runs_straight(mix, 99, 99 + return_time, level)
+}
+
+test "a slider with no stored mix writes nothing, and goes back to its streamed targets" {
+  var bench = Bench()
+  bench.driver.set_mode(0, each(:touch, :latch))
+  bench.send(1000)
+  bench.driver.play()
+  bench.feed(1500, capacitance: 1000, ticks: 100)
+  bench.feed(1500, ticks: 52)
+  bench.driver.stop()
+  expect bench.power < 0 and bench.driver.stored_mix(0) is none
+  expect bench.driver.undo() fails :nothing_to_undo
 }
