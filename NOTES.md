@@ -3,6 +3,7 @@
 ## Open questions
 - Do joins and returns count toward a slider's room? Here they do, so a pass never adds more targets than that, and a stretch needs at least three. The ticket gives no default, so it's 10,000.
 - When did a hand take a slider that was already held for resisting? Here a bare finger took it when it first touched, since the resistance may have been a jam. A gloved one took it when the resistance was met, since nothing tells it from a jam that came before it.
+- May a stop hold up a tick? It copies each mix that was written, which takes about 5 ms if all sixteen wrote into an hour's. Here that's allowed, since the ticket only limits a tick's own work. Motors keep their last power meanwhile.
 
 ## Rules that must always hold
 1. A slider that I'm known to be touching gets no motor power.

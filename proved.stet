@@ -45,7 +45,8 @@ pub fn arrived_slider_rests(
   place: Position,
   target: Position,
 ) -> Bool {
-  proved require session.size == 1000 and stands_still(driver, slider, target, 1032)
+  proved require session.size == 1000
+  proved require stands_still(driver, slider, target, 1032)
   claim result
 
   var power = 0
