@@ -181,7 +181,18 @@ pub fn Driver.stop(edit self) {
 
   has_written = @has_written()
   @is_playing = false
-  for edit channel in @channels { channel.end_pass(has_written) }
+  for slider in 0..slider_count {
+    // The prover can find these, but each program that imports this would have to wait for it.
+    invariant every other in slider..slider_count {
+      identical(@channels[other], old @channels[other])
+    }
+
+    invariant every done in 0..slider {
+      @channels[done].has_ended_pass(old @channels[done], has_written)
+    }
+
+    @channels[slider].end_pass(has_written)
+  }
 }
 
 // While playing, this ends one pass and begins another.

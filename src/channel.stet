@@ -3,6 +3,7 @@
 import ./automation { Automation, Grip, Mode }
 import ./draft { Written }
 import ./hand { Hand }
+import ./pass_rules { keeps_pass }
 import ./recorder { HandEdit, Point, Recorder }
 import ./rules
 import ./sensors { PositionFilter, is_filtered }
@@ -101,10 +102,18 @@ pub spec fn Channel.has_kept_pass(self, before: Channel, has_any_written: Bool) 
   }
 }
 
+pub spec fn Channel.has_ended_pass(self, before: Channel, has_any_written: Bool) -> Bool {
+  @differs_only_in_automation(before) and match (before.automation, @automation) {
+    (some(from), some(to)) => keeps_pass(from, to, has_any_written)
+    (none, none) => true
+    else => false
+  }
+}
+
 pub fn Channel.end_pass(edit self, has_any_written: Bool) {
   proved require has_any_written or @written().is_empty()
   claim @has_kept_pass(old self, has_any_written) and @is_stopped()
-  claim @differs_only_in_automation(old self)
+  claim @has_ended_pass(old self, has_any_written)
 
   if edit @automation is some(stored) { stored.end_pass(has_any_written) }
 }
