@@ -15,7 +15,8 @@ import ./units { Position }
 // The old mix takes over again after a point that ends a return.
 pub data Written { target: Target, ends_return: Bool = false }
 
-pub type Draft { pub readonly room: List<Written>, used: Size = 0 } where used <= room.size
+pub type Draft { pub readonly room: List<Written>, used: Size = 0 }
+  where used == 0 or 3 <= used <= room.size
   claim @used == 0 or ends_with_stretch(@room[..@used])
 
 pub fn Draft.new(room: Size) -> Draft {
@@ -45,7 +46,8 @@ pub fn Draft.begin(edit self, join: Target, first: Target, return_end: Target) -
 
   if at + 3 > @room.size { return false }
   @room[at] = Written { target: join }
-  @used = end_stretch(edit @room, at + 1, first, return_end)
+  end_stretch(edit @room, at + 1, first, return_end)
+  @used = at + 3
   true
 }
 
@@ -62,26 +64,29 @@ pub fn Draft.extend(edit self, is_bend: Bool, latest: Target, return_end: Target
       (old self).points()
     }
 
-  if is_bend and @used == @room.size { return false }
-  @used = end_stretch(edit @room, if is_bend { @used - 1 } else { @used - 2 }, latest, return_end)
+  if @used == 0 { panic("a stretch has begun") }
+  at = if is_bend { @used - 1 } else { @used - 2 }
+  if at + 2 > @room.size { return false }
+  end_stretch(edit @room, at, latest, return_end)
+  @used = at + 2
   true
 }
 
-// Returns how much of the room is then used.
-fn end_stretch(edit room: [Written], at: Size, latest: Target, return_end: Target) -> Size {
+fn end_stretch(edit room: [Written], at: Size, latest: Target, return_end: Target) {
   require at + 2 <= room.size
 
   room[at] = Written { target: latest }
   room[at + 1] = Written { target: return_end, ends_return: true }
-  at + 2
 }
 
 // The level of the latest return, or none if that's over by this time.
 pub fn Draft.return_level(self, time: Int) -> Position? {
   proved require @points().is_empty() or @points()[@points().size - 2].target.time <= time
 
-  if @used == 0 or time >= @room[@used - 1].target.time { return none }
-  position_between(@room[@used - 2].target, @room[@used - 1].target, time)
+  if @used == 0 { return none }
+  (latest, end) = (@room[@used - 2].target, @room[@used - 1].target)
+  if time < latest.time { panic("time went back") }
+  if time < end.time { position_between(latest, end, time) } else { none }
 }
 
 // The mix with a pass's stretches in place of what it had there.

@@ -12,6 +12,7 @@ fn Cursor.new(targets: [Target], time: Int) -> Cursor {
   proved require targets.size > 0 and is_in_order(targets)
   claim result.is_at(targets, time)
 
+  if targets.is_empty() { panic("a stored mix has a target") }
   var index: Size = max(targets.partition_point(target => target.time <= time) - 1, 0)
   level = position_at(targets, edit index, time)
   Cursor { index, level }
@@ -21,6 +22,7 @@ fn Cursor.advance(edit self, targets: [Target], time: Int) {
   proved require is_in_order(targets) and @is_at(targets, time - 1)
   claim @is_at(targets, time)
 
+  if @index >= targets.size { panic("a cursor is on its mix") }
   @level = position_at(targets, edit @index, time)
 }
 
@@ -70,7 +72,7 @@ pub fn StoredMix.locate(edit self, time: Tick) {
 pub fn StoredMix.advance(edit self) {
   proved require @time < last_tick
 
-  @time += 1
+  @time = Tick.of(@time + 1) else panic("the playhead stays at the end of time")
   @now.advance(@targets, @time)
   @ahead.advance(@targets, @time + lead_ticks)
   @after_return.advance(@targets, @time + @return_time)
