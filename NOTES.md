@@ -1,9 +1,7 @@
 # Notes
 
 ## Open questions
-- Do joins and returns count toward a slider's room? Here they do, so a pass never adds more targets than that, and a stretch needs at least three. The ticket gives no default, so it's 10,000.
-- When did a hand take a slider that was already held for resisting? Here a bare finger took it when it first touched, since the resistance may have been a jam. A gloved one took it when the resistance was met, since nothing tells it from a jam that came before it.
-- May a stop hold up a tick? It copies each mix that was written, which takes about 5 ms if all sixteen wrote into an hour's. Here that's allowed, since the ticket only limits a tick's own work. Motors keep their last power meanwhile.
+- What should a retime do when it rounds several targets to the same millisecond? Rule 9 forbids that, and the ticket doesn't say. It's common: a pass writes a join and its first level 1 ms apart, and 24 to 25 closes one such gap in 25. Here the first of them takes that millisecond, the last takes the next if no other target lands there, and the rest are dropped. So a cut stays a cut, and nothing is over 1 ms late, but a level that lasted about a millisecond can be lost. Refusing would bar ordinary scenes, keeping just one would turn a cut into a long fade, and pushing them all along would leave a dense mix as late as before.
 
 ## Rules that must always hold
 1. A slider that I'm known to be touching gets no motor power.
@@ -15,6 +13,8 @@
 7. All sixteen sliders are serviced in every tick, well before the next. A tick takes no memory, and no longer for a longer mix.
 8. A pass changes a mix only in the stretches that a hand began, with their joins and returns. Elsewhere it stays within one count of what it was. With no hand, it's identical.
 9. A stored mix's times strictly increase.
+10. A retime only moves a mix in time. It makes up no level.
+11. A refused retime changes nothing, on any slider.
 
 ## Other rules
 - The hardware has a 1 ms tick, a 12-bit position over 100 mm with up to 4 counts of noise, and a motor that takes a signed power in thousandths. Other sliders would need the constants in src/glide.stet, src/friction.stet, src/coast.stet and src/hand.stet checked.
@@ -33,9 +33,11 @@
 - A slider that doesn't come loose under 65% power counts as held.
 - A stored mix overrides streamed targets, which go on by the driver's clock meanwhile. It joins a fade in its middle, and stands still while the playhead does.
 - Read mode never writes, and nothing is written while stopped. Touch mode writes from a gesture, or from a bare finger once the wait after the motor is over, until the hold ends. Latch mode goes on to the end of the pass, with the motor off. Resistance alone never writes, and holding still makes no edit.
-- A stretch is joined to the mix where the hand took the slider, or where play began. It ends with a straight return to the old mix, and taking the slider during that starts a new stretch from its line.
-- A slider that runs out of room ends its stretch with a return, and writes no more in that pass. It then follows the mix, even in latch mode. The host can tell until the next pass begins, or that mix is replaced or unloaded.
-- Undo takes back the latest pass that wrote anything, once. Loading or unloading any mix forfeits it, but unloading a slider that has none does nothing.
-- Loading, unloading, undoing and changing a mode are refused while playing, and so is an empty mix at any time. Playing while playing, or stopping while stopped, does nothing.
+- A stretch is joined to the mix where the hand took the slider, or where play began. If it was already held for resisting, a bare finger took it when it first touched, and a gloved one when the resistance was met. A stretch ends with a straight return to the old mix, and taking the slider during that starts a new stretch from its line.
+- Joins and returns count toward a slider's room, so a stretch needs at least three points. A slider that runs out ends its stretch with a return, and writes no more in that pass. It then follows the mix, even in latch mode. The host can tell until the next pass begins, or that mix is replaced or unloaded. A retime doesn't count as replacing it.
+- Undo takes back the latest pass that wrote anything, once. Loading or unloading any mix forfeits it, but unloading a slider that has none does nothing. A retime forfeits it too, unless the rates are equal.
+- Loading, unloading, undoing, changing a mode and retiming, even with equal rates, are refused while playing, and so is an empty mix at any time. Playing while playing, or stopping while stopped, does nothing.
 - A slider keeps its mode when its mix is loaded or unloaded. During a pass, a mix reads back as it was before the pass.
+- A retime multiplies the playhead and each stored target's time by the old rate over the new, to the nearest millisecond, with a half rounding up. It's refused if any of those would go past the end of time. A mix that's only kept for undo doesn't count.
+- A stop or a retime may hold up some ticks, and motors keep their last power meanwhile.
 - Time ends after nearly 9,000 years. The playhead stays there, and a slider whose return would end later has run out of room.
