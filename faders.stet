@@ -10,6 +10,7 @@ import ./src/channel { Channel }
 import ./src/friction
 import ./src/mix { is_extended, is_in_order, is_on_mix, is_too_early }
 import ./src/recorder
+import ./src/retime { RateChange }
 import ./src/rules { keeps_rules }
 import ./src/settings
 import ./src/stored { check_order }
@@ -20,6 +21,7 @@ pub const slider_count = units.slider_count
 pub const max_position = units.max_position
 
 pub type EditKind = recorder.EditKind
+pub type FrameRate = retime.FrameRate
 pub type Friction = friction.Friction
 pub type HandEdit = recorder.HandEdit
 pub type Mode = automation.Mode
@@ -37,7 +39,7 @@ pub type Tick = units.Tick
 pub type Tolerance = settings.Tolerance
 
 // Why a call changed nothing.
-pub type Refusal = playing | empty_mix | nothing_to_undo
+pub type Refusal = playing | empty_mix | nothing_to_undo | past_end_of_time
 
 pub Refusal is Shown {
   fn text(self) -> Text {
@@ -45,6 +47,7 @@ pub Refusal is Shown {
       :playing => "that can't be done while playing"
       :empty_mix => "a mix needs at least one target"
       :nothing_to_undo => "there's no pass to undo"
+      :past_end_of_time => "a target or the playhead would go past the end of time"
     }
   }
 }
@@ -227,6 +230,19 @@ pub fn Driver.undo(edit self) fails Refusal {
   for edit channel in @channels {
     if edit channel.automation is some(stored) { stored.undo() }
   }
+}
+
+// Moves every stored mix and the playhead to another frame rate. This copies each mix.
+pub fn Driver.retime(edit self, old_rate: FrameRate, new_rate: FrameRate) fails Refusal {
+  if @is_playing { fail :playing }
+  if old_rate == new_rate { return }
+
+  change = RateChange { old_rate, new_rate }
+  playhead = Tick.of(change.scale(@playhead)) else fail :past_end_of_time
+  if not @channels.all(channel => channel.can_retime(change)) { fail :past_end_of_time }
+
+  @playhead = playhead
+  for edit channel in @channels { channel.retime(change, playhead) }
 }
 
 fn Driver.forfeit_undo(edit self) {

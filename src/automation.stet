@@ -5,6 +5,7 @@ import ./draft { Draft, Written, splice }
 import ./mix { is_in_order }
 import ./pass_rules { keeps_pass, plays_mix, writes_by_mode, writes_only_for_hand }
 import ./recorder { Point, Recorder }
+import ./retime { RateChange, retime_targets }
 import ./settings { Settings }
 import ./stored { StoredMix }
 import ./stretches { drafted_level, is_draft_of, is_taken_from }
@@ -69,6 +70,13 @@ pub fn Automation.locate(edit self, time: Tick) {
   proved require @is_stopped()
 
   @mix.locate(time)
+}
+
+pub fn Automation.retime(edit self, change: RateChange, playhead: Tick) {
+  proved require @is_stopped() and change.fits(@mix.targets)
+
+  @forfeit_undo()
+  @mix = StoredMix(retime_targets(@mix.targets, change), playhead, @mix.return_time)
 }
 
 pub fn Automation.begin_pass(edit self) { @phase = :following }

@@ -5,6 +5,7 @@ import ./draft { Written }
 import ./hand { Hand }
 import ./pass_rules { keeps_pass }
 import ./recorder { HandEdit, Point, Recorder }
+import ./retime { RateChange }
 import ./rules
 import ./sensors { PositionFilter, is_filtered }
 import ./servo { Servo }
@@ -129,6 +130,16 @@ pub fn Channel.locate(edit self, time: Tick) {
   }
 
   if edit @automation is some(stored) { stored.locate(time) }
+}
+
+pub fn Channel.can_retime(self, change: RateChange) -> Bool {
+  if @automation is some(stored) { change.fits(stored.mix.targets) } else { true }
+}
+
+pub fn Channel.retime(edit self, change: RateChange, playhead: Tick) {
+  proved require @is_stopped() and @can_retime(change)
+
+  if edit @automation is some(stored) { stored.retime(change, playhead) }
 }
 
 pub fn Channel.forfeit_undo(edit self) {
