@@ -1,5 +1,5 @@
 // Times the ticks of a pass in which all sixteen sliders write, with a minute's mix and with an
-// hour's. It fails if they take much longer with the hour's.
+// hour's. It fails if they take much longer with the hour's. It times a stop and a retime too.
 
 import faders { Driver, Reading, Settings, Target, slider_count }
 
@@ -7,13 +7,13 @@ const pass_ticks = 20_000
 const tries = 5
 
 // The best of several tries, in nanoseconds, so that a busy machine doesn't count.
-data Timing { first_tick: Int, mean_tick: Int, stop: Int }
+data Timing { first_tick: Int, mean_tick: Int, stop: Int, retime: Int }
 
 fn main() -> u8 {
   (minute, hour) = (time_passes(60_000), time_passes(3_600_000))
   for (name, timing) in [("a minute", minute), ("an hour", hour)] {
     Console.print(
-      "With {name}: the first tick took {timing.first_tick} ns, a tick {timing.mean_tick} ns on average, and the stop {timing.stop / 1000} us."
+      "With {name}: the first tick took {timing.first_tick} ns, a tick {timing.mean_tick} ns on average, the stop {timing.stop / 1000} us, and a retime {timing.retime / 1000} us."
     )
   }
 
@@ -33,12 +33,12 @@ fn time_passes(length: Int) -> Timing {
 
   var best = time_pass(edit driver, length / 2)
   for _ in 1..tries {
-    driver.undo()
     next = time_pass(edit driver, length / 2)
     best = Timing {
       first_tick: min(best.first_tick, next.first_tick),
       mean_tick: min(best.mean_tick, next.mean_tick),
       stop: min(best.stop, next.stop),
+      retime: min(best.retime, next.retime),
     }
   }
 
@@ -50,7 +50,11 @@ fn time_pass(edit driver: Driver, start: Int) -> Timing {
   driver.play()
   first_tick = nanos_of(() => wiggle(edit driver, 1))
   mean_tick = nanos_of(() => wiggle(edit driver, pass_ticks)) / pass_ticks
-  Timing { first_tick, mean_tick, stop: nanos_of(() => driver.stop()) }
+  stop = nanos_of(() => driver.stop())
+  driver.undo()
+  retime = nanos_of(() => driver.retime(25, 24))
+  driver.retime(24, 25)
+  Timing { first_tick, mean_tick, stop, retime }
 }
 
 // A bare finger moves each slider up and down, five times a second.
@@ -61,7 +65,7 @@ fn wiggle(edit driver: Driver, ticks: Int) {
   }
 }
 
-fn nanos_of(work: fn()) -> Int {
+fn nanos_of<E>(work: fn() fails E) -> Int {
   start = Clock.monotonic()
   work()
   (Clock.monotonic() - start).micros() * 1000
