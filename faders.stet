@@ -234,6 +234,23 @@ pub fn Driver.undo(edit self) fails Refusal {
 
 // Moves every stored mix and the playhead to another frame rate. This copies each mix.
 pub fn Driver.retime(edit self, old_rate: FrameRate, new_rate: FrameRate) fails Refusal {
+  spec rates = RateChange { old_rate, new_rate }
+  claim fails == (old @is_playing or (old self).would_outlast_time(rates))
+  claim if fails or old_rate == new_rate {
+    identical(self, old self)
+  } else {
+    @playhead == rates.scale(old @playhead)
+      and not @can_undo()
+      and every slider in 0..slider_count {
+        @channels[slider].has_retimed_mix(old @channels[slider], rates)
+      }
+  }
+
+  claim @is_playing == old @is_playing and @differs_only_in_automation(old self)
+  claim every slider in 0..slider_count {
+    @is_out_of_room(slider) == (old self).is_out_of_room(slider)
+  }
+
   if @is_playing { fail :playing }
   if old_rate == new_rate { return }
 
@@ -242,7 +259,23 @@ pub fn Driver.retime(edit self, old_rate: FrameRate, new_rate: FrameRate) fails 
   if not @channels.all(channel => channel.can_retime(change)) { fail :past_end_of_time }
 
   @playhead = playhead
-  for edit channel in @channels { channel.retime(change, playhead) }
+  for slider in 0..slider_count {
+    // As in `stop`, these spare each program that imports this a long search.
+    invariant every other in slider..slider_count {
+      identical(@channels[other], old @channels[other])
+    }
+
+    invariant every done in 0..slider {
+      @channels[done].has_been_retimed(old @channels[done], change, playhead, @settings)
+    }
+
+    @channels[slider].retime(change, playhead)
+  }
+}
+
+spec fn Driver.would_outlast_time(self, change: RateChange) -> Bool {
+  change.scale(@playhead) > last_tick
+    or any channel in @channels { channel.would_outlast_time(change) }
 }
 
 fn Driver.forfeit_undo(edit self) {

@@ -6,6 +6,7 @@ import ./hand { Hand }
 import ./pass_rules { keeps_pass }
 import ./recorder { HandEdit, Point, Recorder }
 import ./retime { RateChange }
+import ./retime_rules { is_retimed }
 import ./rules
 import ./sensors { PositionFilter, is_filtered }
 import ./servo { Servo }
@@ -132,12 +133,42 @@ pub fn Channel.locate(edit self, time: Tick) {
   if edit @automation is some(stored) { stored.locate(time) }
 }
 
+pub spec fn Channel.would_outlast_time(self, change: RateChange) -> Bool {
+  targets = @stored_mix() else return false
+  any target in targets { change.scale(target.time) > last_tick }
+}
+
+pub spec fn Channel.has_retimed_mix(self, before: Channel, change: RateChange) -> Bool {
+  match (before.stored_mix(), @stored_mix()) {
+    (some(was), some(targets)) => is_retimed(was, targets, change)
+    (none, none) => true
+    else => false
+  }
+}
+
+pub spec fn Channel.has_been_retimed(
+  self,
+  before: Channel,
+  change: RateChange,
+  playhead: Tick,
+  settings: Settings,
+) -> Bool {
+  @differs_only_in_automation(before)
+    and @has_retimed_mix(before, change)
+    and @earlier_mix() is none
+    and @is_in_step(playhead, false, settings)
+    and @automation?.is_out_of_room() == before.automation?.is_out_of_room()
+}
+
 pub fn Channel.can_retime(self, change: RateChange) -> Bool {
+  claim result == not @would_outlast_time(change)
+
   if @automation is some(stored) { change.fits(stored.mix.targets) } else { true }
 }
 
 pub fn Channel.retime(edit self, change: RateChange, playhead: Tick) {
   proved require @is_stopped() and @can_retime(change)
+  claim @has_retimed_mix(old self, change) and @earlier_mix() is none
 
   if edit @automation is some(stored) { stored.retime(change, playhead) }
 }

@@ -18,6 +18,9 @@ pub fn RateChange.scale(self, time: Tick) -> Int {
 
 // Whether a mix would still end in time.
 pub fn RateChange.fits(self, targets: [Target]) -> Bool {
+  proved require is_in_order(targets)
+  claim result == every target in targets { @scale(target.time) <= last_tick }
+
   last = targets.last() else return true
   @scale(last.time) <= last_tick
 }
