@@ -190,6 +190,7 @@ pub fn Driver.stop(edit self) {
       identical(@channels[other], old @channels[other])
     }
 
+    // This one is kept for importers too.
     invariant every done in 0..slider {
       @channels[done].has_ended_pass(old @channels[done], has_written)
     }

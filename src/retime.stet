@@ -52,8 +52,6 @@ pub fn retime_targets(targets: [Target], change: RateChange) -> List<Target> {
     }
 
     proof keeps_order(change, targets[max(at - 1, 0)].time, target.time)
-    proof keeps_order(change, target.time, targets[min(at + 1, targets.size - 1)].time)
-    proof keeps_order(change, target.time, targets[targets.size - 1].time)
     time = change.scale(target.time)
     if at == 0 or change.scale(targets[at - 1].time) < time {
       moved.push(Target { ..target, time })
