@@ -54,13 +54,20 @@ pub fn retime_targets(targets: [Target], change: RateChange) -> List<Target> {
     proof keeps_order(change, targets[max(at - 1, 0)].time, target.time)
     time = change.scale(target.time)
     if at == 0 or change.scale(targets[at - 1].time) < time {
-      moved.push(Target { ..target, time })
+      moved.push(moved_to(target, time))
     } else if at == targets.size - 1 or change.scale(targets[at + 1].time) > time + 1 {
-      moved.push(Target { ..target, time: time + 1 })
+      moved.push(moved_to(target, time + 1))
     }
   }
 
   moved
+}
+
+// A plain guard here would make `stet add` prove the whole package, which takes over a minute.
+fn moved_to(target: Target, time: Int) -> Target {
+  proved require 0 <= time <= last_tick
+
+  Target { ..target, time: Tick.of(time) else panic("a retimed mix ends in time") }
 }
 
 // Whether this could be the latest target that was kept, of the first `count`.
