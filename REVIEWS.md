@@ -13,7 +13,7 @@ I tried random mixes with stops and locates and no hand, at top speeds of 4, 12 
 - Right answer: no slider is held, and they finish the fade. README.md says "No stop or locate is mistaken for a hand", and rule 5 says that they follow the mix. The owner allowed a stop to hold up a few ticks, and not to drop sliders.
 - What it did: 4 of 16 sliders were held after 5 ms, 13 after 8 ms and all 16 after 11 ms. They stood unpowered for 500 ms, up to 1,437 counts (35 mm) off the mix. With no ticks held up, none was held, and the worst error was 49.
 - It's easier with a retime. Load the same mixes, `locate(3000)` while stopped, run 100 ticks and `retime(24, 25)`. Holding up 3 ms left 3 sliders held, 5 ms left 13, and 10 ms left all 16. In eight runs that retimed during such a glide and held up the desk for as long as the call really took, 6 to 12 ms, all 16 were held each time.
-- A stop does it too, if it takes long enough while sliders are moving fast. I saw no hold from 2 ms or less, and no edit or change to a mix from as much as 30 ms.
+- A plain `stop` does it too, if the sliders still have far to go. With the whole rise between 2,000 and 2,040 and a stop at 2,140, holding up 5 ms left all 16 held. I saw no hold from 2 ms or less, and no edit or change to a mix from as much as 30 ms.
 
 **2. A long pull that slows as it goes is lost altogether.**
 - Input: the mix is `0:2000 3000:4000`, in touch mode, on `Desk(1, 2000)`. Run 200 ticks, and play. At 1,000 a gloved finger of the usual stiffness takes the slider, and pulls it down by 2,500 counts in 450 ms, easing out as `1 - (1 - x)²`. It stays for 200 ms, and lifts.
