@@ -31,3 +31,31 @@ These follow the rules as they're written, but could hurt.
 4. **A retime drops crowded targets without saying so, and can't be undone.** 24 to 25 took the dip out of `0:3000 1012:3000 1013:0 1014:3000`. A mistyped `retime(1, 10_000)` left the first mix above as `0:1000 1:3000 2:500`.
 5. **Rule 8's one count adds up over passes.** Twenty short touches at 367 to 500 s of `0:1000 600000:2000`, each earlier than the last, moved the untouched level at 360 s from 1600 to 1593.
 6. **Loading holds up ticks too,** which README.md doesn't say. Sixteen mixes of an hour took about 6 ms.
+
+## 2027-01-08, again, at 020f6ea
+
+The code is the same as above, so that review's findings still stand. I called the package from a project that added it with `stet add`, with the same conventions. A finger has the usual stiffness unless I say otherwise.
+
+I tried ten-minute passes with no hand, over fades, swells, stairs and jumps to the end stops, with the desk's noise, with even noise and with mains hum. In 94 of those, nothing was held or edited, and learned sticking ended within 40 of the truth. Noise that's always 3.5 counts high or low caused 44 false holds in 14 more, and no edit. I also tried small steps on 1,500 desks (no slider hunted), sticky and worn sliders, still fingers of stiffness 0.5 to 200 for 10 s, pulls of 150 ms to 6 s with and against a fade, tiny nudges, gloves that pause or come back, and rides of twenty minutes with their replay. Nothing panicked or was slow.
+
+### Bugs
+
+**1. A nudge that's too small to count starts a gesture long afterward, with no hand there. In latch mode, that wipes the rest of the mix.**
+- Input: load all sixteen with `0:2000 30000:2000 34000:3500 50000:3500 55000:0`, in latch mode, on `Desk(2, 2000)`. Run 200 ticks, stopped. Put a gloved finger on each cap, move it up by 15 counts (0.4 mm) at a steady speed over 200 ms, and lift it. Sliders 9 and 0 move by 2.9 and 4.8 counts. Run 5,000 ticks, in which neither is held or makes an edit. Then play for 60,000 ticks with no finger, and stop.
+- Right answer: no edit, and both mixes are identical. NOTES.md says that a movement of 8 counts or fewer "doesn't start a gesture", and rule 8 says that a pass with no hand leaves a mix identical.
+- What it did: slider 9 started a gesture 21 s after the finger had gone, and slider 0 after 34 s, though neither had moved since. Both latched, and lost both fades. Slider 9's mix read back as `0:2000 15930:2000 15931:2007 60000:2005 60500:0`. In touch mode, each got a false stretch of a second. Without the nudge, there was no edit.
+- Over 50 desks and nudges of 10 to 40 counts, 397 sliders moved without being noticed, and 26 of those had their mix changed in the next pass. This isn't the first gap above: no hold is running when the pass begins, so a host can't see it coming from `is_held`.
+
+**2. Quick gloved pulls are lost far more often than README.md says.**
+- Input: on `Desk(seed, 500)`, send each slider to 1000 and run 900 ticks. Stream a fade to 4000 over 10 s, and run 300 + seed ticks. A gloved finger then pulls it down by 737 counts (18 mm) along the least-jerk curve of tests/coasting.tests, and stays for 300 ms. I used seeds 1 to 400, so 6,400 pulls.
+- Right answer: README.md says that "against the slower fades, about one in 500 is [lost] at 250 ms, and up to half are at 200 ms".
+- What it did: at 250 ms, 105 made no edit, which is one in 61. At 200 ms, 5,602 made none (88%), and against a 6 s fade, 6,200 (97%). A stored mix gave much the same. None was lost at 300 or 400 ms, against ten fades of 1 to 30 s.
+
+### For the owner to decide
+
+These follow the rules as they're written, but could hurt. All are in touch mode, on `Desk(1, …)` unless there are several desks.
+
+1. **A gloved hand can't hold a dip.** On a flat mix at 3000, a glove pulls down by 2,000 counts at 1,000, keeps still from 1,500 to 4,500, and comes back up. The slider stays down, but the middle of the dip is written as `1973:1024 2473:3000 3917:3000 4579:1025`. That's full level for 1.4 s, and then a fade that no hand made. A pause of 1 s wrote a spike of 660 counts. Should resistance just after a gesture carry its stretch on?
+2. **A glove that comes back erases what played while it was away.** Take `0:1000 500:3000 6000:3000 6001:0 7000:0 7001:3000 20000:3000`. A still glove resists from 100 to 4,500 and lifts. At 7,500 it comes back, and moves the slider by 100 counts. The join is `4043:3000 7588:1178`, so the mute at 6,000 is gone, though no hand was there. Should a join's length have a limit?
+3. **The default room can run out within a reel.** A bare finger that rides smoothly up and down by 24 mm, taking 5 s each way, ran 8 of 16 sliders out of room after 11 to 19 minutes. A slow move makes up to 28 edits a second: one pull of 2,000 counts took up to 22 edits over 2 s, and 166 over 6 s.
+4. **A relaxed glove that helps a slow fade along spoils the learned friction.** With a stiffness of 3, it moved at twice the speed of a 30 s fade for up to 1.6 s. Learned sticking ended up to 181 too low, and on 30 desks, 122 of 480 sliders then counted as held after the hand had gone. I saw none of that at the usual stiffness.
