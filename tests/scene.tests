@@ -1,6 +1,7 @@
 // A short scene on a simulated desk, for the tests of stored mixes.
 
-import faders { Mode, Settings, SliderIndex, Target }
+import faders { Driver, Mode, Settings, SliderIndex, Target }
+import /simulation { Desk }
 import ./studio { Studio }
 
 pub const scene = targets_of([(0, 1000), (4000, 3000), (6000, 3000), (7000, 500)])
@@ -14,6 +15,18 @@ pub fn scene_studio(seed: Int, mode: Mode = :read, settings: Settings = Settings
   var studio = Studio(seed, settings)
   studio.driver.load_mix(0, scene)
   studio.driver.set_mode(0, mode)
+  studio.run(200)
+  studio
+}
+
+// All sixteen sliders have this mix, and have settled at its start.
+pub fn full_studio(seed: Int, mix: [Target], mode: Mode, settings: Settings = Settings {}) -> Studio {
+  var studio = Studio { driver: Driver(settings), desk: Desk(seed, mix[0].position) }
+  for slider in 0..16 {
+    studio.driver.load_mix(slider, mix)
+    studio.driver.set_mode(slider, mode)
+  }
+
   studio.run(200)
   studio
 }
@@ -34,6 +47,10 @@ pub fn dip(edit studio: Studio, is_gloved: Bool = false) -> F64 {
 
 pub fn mix_of(studio: Studio, slider: SliderIndex = 0) -> List<Target> {
   copy (studio.driver.stored_mix(slider) else panic("it has no mix"))
+}
+
+pub fn mixes_of(studio: Studio) -> List<List<Target>> {
+  List.filled_by(16, slider => mix_of(studio, slider))
 }
 
 // The exact level of the straight lines through some targets.

@@ -18,6 +18,18 @@ pub data Studio {
   was_pushed: [Bool; 16] = [false; 16],
 }
 
+// How a hand's speed changes in a pull. A smooth one has the least jerk, which is how a hand reaches.
+pub type Curve = steady | smooth | slowing
+
+// How much of its distance a pull has covered, after this share of its time.
+fn Curve.share(self, time: F64) -> F64 {
+  match self {
+    :steady => time
+    :smooth => time.powi(3) * (10.0 - 15.0 * time + 6.0 * time * time)
+    :slowing => 1.0 - (1.0 - time).powi(2)
+  }
+}
+
 // Every slider starts at 1000.
 pub fn Studio.new(seed: Int, settings: Settings = Settings {}) -> Studio {
   Studio { driver: Driver(settings), desk: Desk(seed, 1000) }
@@ -74,6 +86,26 @@ pub fn Studio.drag(edit self, slider: SliderIndex, distance: Int, ticks: Int) {
 }
 
 pub fn Studio.let_go(edit self, slider: SliderIndex) { @desk.sliders[slider].finger = none }
+
+pub fn Studio.grab_all(edit self, is_gloved: Bool) {
+  for slider in 0..16 { @grab(slider, is_gloved) }
+}
+
+pub fn Studio.pull_all(edit self, distance: Int, ticks: Int, curve: Curve = :steady) {
+  for tick in 0..ticks {
+    share = curve.share(F64(tick + 1) / F64(ticks)) - curve.share(F64(tick) / F64(ticks))
+    for edit slider in @desk.sliders {
+      edit finger = slider.finger else panic("grab the sliders first")
+      finger.position += F64(distance) * share
+    }
+
+    @run(1)
+  }
+}
+
+pub fn Studio.let_all_go(edit self) {
+  for slider in 0..16 { @let_go(slider) }
+}
 
 pub fn Studio.run(edit self, ticks: Int) {
   for _ in 0..ticks { @tick(@desk.read()) }

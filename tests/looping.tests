@@ -1,0 +1,71 @@
+// What a pass makes of a hand that came before it.
+
+import faders { Mode }
+import ./scene { full_studio, is_flat, level_at, mixes_of, play_until, scene }
+import ./studio { Studio }
+
+// A finger has just pulled each slider down by 1000, at 4,500, and is still on it.
+fn pulled_studio(mode: Mode, is_gloved: Bool) -> Studio {
+  var studio = full_studio(1, scene, mode)
+  play_until(edit studio, 4500)
+  studio.grab_all(is_gloved)
+  studio.pull_all(-1000, 300)
+  studio
+}
+
+test "looping just after a move leaves the mix alone, and the move can still be undone" {
+  (is_gloved, wait) = each((true, 300), (false, 20))
+  var studio = pulled_studio(each(:latch, :touch), is_gloved)
+  studio.let_all_go()
+  studio.run(wait)
+  studio.driver.locate(0)
+  mixes = mixes_of(studio)
+  studio.run(1)
+  expect every slider in 0..16 { studio.driver.is_held(slider) and studio.powers[slider] == 0 }
+
+  play_until(edit studio, 3000)
+  expect every slider in 0..16 { studio.distance(slider, 2500) <= 41.0 }
+
+  play_until(edit studio, 8000)
+  studio.driver.stop()
+  expect mixes_of(studio) == mixes
+  expect studio.edits.all(edits => edits.last()?.kind == :end)
+
+  studio.driver.undo()
+  expect mixes_of(studio).all(mix => mix == scene)
+}
+
+test "a bare finger that stays on through a locate is written from the start" {
+  var studio = pulled_studio(each(:latch, :touch), is_gloved: false)
+  studio.run(300)
+  studio.driver.locate(0)
+  studio.run(1000)
+  studio.driver.stop()
+  for slider, mix in mixes_of(studio) {
+    expect is_flat(mix, studio.desk.sliders[slider].position, 1, 1000)
+  }
+}
+
+test "a glove that stays on through a locate is written once it moves" {
+  var studio = pulled_studio(each(:latch, :touch), is_gloved: true)
+  studio.run(300)
+  studio.driver.locate(0)
+  studio.pull_all(each(-300, 300), each(30, 200))
+  play_until(edit studio, 500)
+  studio.driver.stop()
+  for slider, mix in mixes_of(studio) {
+    expect is_flat(mix, studio.desk.sliders[slider].position, 300, 500)
+  }
+}
+
+test "a glove that keeps moving through a locate is written within 100 ms" {
+  var studio = pulled_studio(each(:latch, :touch), is_gloved: true)
+  studio.driver.locate(0)
+  studio.pull_all(-333, 100)
+  levels = studio.desk.sliders.map(slider => slider.position)
+  studio.pull_all(-333, 100)
+  studio.driver.stop()
+
+  // A position is a tick or two behind the slider.
+  for slider, mix in mixes_of(studio) { expect level_at(mix, 102).is_near(levels[slider], 12.0) }
+}
