@@ -385,5 +385,13 @@ pub fn Driver.learned_friction(self, slider: SliderIndex) -> Friction? {
   @channels[slider].servo.friction
 }
 
-// For the proofs in proved.stet.
+// The rest are for the proofs in proved.stet.
 internal spec fn Driver.channel(self, slider: SliderIndex) -> Channel { @channels[slider] }
+
+internal fn Driver.is_touched(self, slider: SliderIndex) -> Bool {
+  @channels[slider].hand.is_touching
+}
+
+internal fn Driver.may_be_moved_by_motor(self, slider: SliderIndex) -> Bool {
+  @channels[slider].servo.power != 0 or not @channels[slider].hand.coast.is_over
+}

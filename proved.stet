@@ -181,6 +181,35 @@ pub fn pass_without_hand_changes_nothing(
   driver.stored_mix(slider) == before.stored_mix(slider)
 }
 
+// Whatever came before a pass, it leaves a slider's mix identical if only the motor moves it. This
+// one isn't touched, and stands at one of these places from the end of each move to the next.
+pub fn pass_with_only_motor_changes_nothing(
+  edit driver: Driver,
+  slider: SliderIndex,
+  session: [[Reading; slider_count]],
+  places: [Position],
+) -> Bool {
+  proved require not driver.is_playing and places.size == session.size + 1
+  claim result
+
+  before = copy driver
+  driver.play()
+  var place = places[0]
+  for at, readings in session {
+    invariant driver.stored_mix(slider) == (old driver).stored_mix(slider)
+    invariant driver.channel(slider).written().is_empty()
+      and not driver.channel(slider).is_writing()
+
+    if driver.may_be_moved_by_motor(slider) { place = places[at + 1] }
+    _ = driver.tick(readings)
+    if driver.is_touched(slider) { return true }
+    if driver.position(slider) is not none and not is_near(driver, slider, place, 4) { return true }
+  }
+
+  driver.stop()
+  driver.stored_mix(slider) == before.stored_mix(slider)
+}
+
 // If a pass wrote anything, it can be undone, and every mix is then exactly as it was.
 pub fn undo_restores_every_mix(edit driver: Driver, session: [[Reading; slider_count]]) -> Bool {
   proved require not driver.is_playing

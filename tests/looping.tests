@@ -1,8 +1,9 @@
 // What a pass makes of a hand that came before it.
 
 import faders { Mode }
+import random
 import ./scene { full_studio, is_flat, level_at, mixes_of, play_until, scene }
-import ./studio { Studio }
+import ./studio { Curve, Studio }
 
 // A finger has just pulled each slider down by 1000, at 4,500, and is still on it.
 fn pulled_studio(mode: Mode, is_gloved: Bool) -> Studio {
@@ -68,4 +69,28 @@ test "a glove that keeps moving through a locate is written within 100 ms" {
 
   // A position is a tick or two behind the slider.
   for slider, mix in mixes_of(studio) { expect level_at(mix, 102).is_near(levels[slider], 12.0) }
+}
+
+// A hand may nudge, resist or throw a slider, which can then still be running on in the next pass.
+test "a pass with no hand changes no mix, whatever a hand did just before it" (seed: Int) {
+  var rng = random.new(seed), studio = full_studio(seed, scene, each(:latch, :touch))
+  for _ in 0..4 {
+    studio.driver.locate(rng.below(7000))
+    if rng.chance(0.5) { studio.driver.stop() } else { studio.driver.play() }
+    studio.run(rng.below(400))
+
+    studio.grab_all(is_gloved: rng.chance(0.7))
+    studio.run(rng.below(200))
+    reach = [0, 30, 1000][rng.below(3)]
+    studio.pull_all(rng.below(2 * reach + 1) - reach, 50 + rng.below(200), Curve.all[rng.below(3)])
+    studio.let_all_go()
+    studio.run(rng.below([1, 30, 600][rng.below(3)]))
+
+    studio.driver.locate(rng.below(7000))
+    mixes = mixes_of(studio)
+    studio.driver.play()
+    studio.run(600)
+    studio.driver.stop()
+    expect mixes_of(studio) == mixes
+  }
 }
