@@ -11,7 +11,7 @@
 5. The sliders follow the mix, and glide there without a jolt.
 6. My edits, played back, retrace what my hand did.
 7. All sixteen sliders are serviced in every tick, well before the next. A tick takes no memory, and no longer for a longer mix.
-8. A pass changes a mix only in the stretches that a hand began, with their joins and returns. Elsewhere it stays within one count of what it was. With no hand, it's identical.
+8. A pass changes a mix only in the stretches that a hand began, with their joins and returns. Elsewhere it stays within one count of what it was. If no hand touches or moves the slider in that pass, it's identical, whatever happened before.
 9. A stored mix's times strictly increase.
 10. A retime only moves a mix in time. It makes up no level.
 11. A refused retime changes nothing, on any slider.
@@ -33,6 +33,7 @@
 - A slider that doesn't come loose under 65% power counts as held.
 - A stored mix overrides streamed targets, which go on by the driver's clock meanwhile. It joins a fade in its middle, and stands still while the playhead does.
 - Read mode never writes, and nothing is written while stopped. Touch mode writes from a gesture, or from a bare finger once the wait after the motor is over, until the hold ends. Latch mode goes on to the end of the pass, with the motor off. Resistance alone never writes, and holding still makes no edit.
+- If a hand moved a slider more than 8 counts in the 16 ms before a pass, it may have thrown it. With no touch, that pass then waits as it does after the motor, before it counts any movement.
 - A stretch is joined to the mix where the hand took the slider, or where play began. If it was already held for resisting, a bare finger took it when it first touched, and a gloved one when the resistance was met. A stretch ends with a straight return to the old mix, and taking the slider during that starts a new stretch from its line.
 - Joins and returns count toward a slider's room, so a stretch needs at least three points. A slider that runs out ends its stretch with a return, and writes no more in that pass. It then follows the mix, even in latch mode. The host can tell until the next pass begins, or that mix is replaced or unloaded. A retime doesn't count as replacing it.
 - Undo takes back the latest pass that wrote anything, once. Loading or unloading any mix forfeits it, but unloading a slider that has none does nothing. A retime forfeits it too, unless the rates are equal.

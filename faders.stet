@@ -166,6 +166,8 @@ pub fn Driver.play(edit self) {
       and (old @is_playing or (@channels[slider].is_stopped() and not @is_out_of_room(slider)))
   }
 
+  claim every channel in @channels { old @is_playing or channel.is_new_pass() }
+
   if @is_playing { return }
 
   @is_playing = true

@@ -4,10 +4,11 @@
 import ./faders { Driver, Position, Reading, SliderIndex, slider_count }
 import ./src/mix { level_at, stands_at }
 import ./src/physics {
-  Course, is_coasting, is_left_at, is_seen_to_stop, is_watched, keeps_watching, sees_stop,
-  stops_or_slows,
+  Course, is_coasting, is_left_at, is_seen_to_stop, is_unmoved, is_watched, keeps_watching,
+  sees_stop, stays_unmoved, stops_or_slows,
 }
 import ./src/rules { lands, nears_rest }
+import ./src/units { last_tick }
 
 // However long a slider coasts once its power is cut, it makes no edit.
 pub fn coasting_makes_no_edit(
@@ -199,11 +200,23 @@ pub fn pass_with_only_motor_changes_nothing(
     invariant driver.stored_mix(slider) == (old driver).stored_mix(slider)
     invariant driver.channel(slider).written().is_empty()
       and not driver.channel(slider).is_writing()
+    invariant driver.is_playing and is_unmoved(driver.channel(slider), place)
 
+    spec (was, from) = (driver.channel(slider), place)
+    spec is_moving = driver.playhead < last_tick
     if driver.may_be_moved_by_motor(slider) { place = places[at + 1] }
-    _ = driver.tick(readings)
+    response = driver.tick(readings)[slider]
     if driver.is_touched(slider) { return true }
     if driver.position(slider) is not none and not is_near(driver, slider, place, 4) { return true }
+    proof stays_unmoved(
+      was,
+      driver.channel(slider),
+      readings[slider],
+      response,
+      is_moving,
+      from,
+      place,
+    )
   }
 
   driver.stop()

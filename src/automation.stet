@@ -3,7 +3,8 @@
 
 import ./draft { Draft, Written, splice }
 import ./mix { is_in_order }
-import ./pass_rules { keeps_pass, plays_mix, writes_by_mode, writes_only_for_hand }
+import ./pass_rules { keeps_pass, plays_mix, watches_pass, writes_by_mode, writes_only_for_hand }
+import ./pass_watch { PassWatch }
 import ./recorder { Point, Recorder }
 import ./retime { RateChange, retime_targets }
 import ./settings { Settings }
@@ -22,6 +23,7 @@ pub data Grip {
   is_touching: Bool,
   // Whether it's surely a hand, and not a jam or the motor, that put it there.
   is_in_control: Bool,
+  is_moving: Bool = false,  // Whether a hand has it on the move, or has just thrown it.
 }
 
 // Where the mix was when a hold began, in case that hold comes to write.
@@ -33,6 +35,7 @@ pub type Automation {
   pub readonly mix: StoredMix,
   pub readonly draft: Draft,
   pub readonly earlier: StoredMix? = none,  // What an undo would bring back.
+  pub readonly watch: PassWatch = :starting,
   phase: Phase = :following,
 }
   claim is_draft_of(@mix.targets, @draft.points())
@@ -79,7 +82,7 @@ pub fn Automation.retime(edit self, change: RateChange, playhead: Tick) {
   @mix = StoredMix(retime_targets(@mix.targets, change), playhead, @mix.return_time)
 }
 
-pub fn Automation.begin_pass(edit self) { @phase = :following }
+pub fn Automation.begin_pass(edit self) { (@watch, @phase) = (:starting, :following) }
 
 pub fn Automation.has_written(self) -> Bool { not @draft.points().is_empty() }
 
@@ -114,6 +117,7 @@ pub fn Automation.tick(edit self, is_playing: Bool, mode: Mode, grip: Grip) -> G
   proved require if is_playing { @mix.time < last_tick } else { not @is_writing() }
   claim never panics
   claim plays_mix(old self, self, is_playing, result.now, result.ahead)
+  claim if is_playing { watches_pass(old @watch, @watch, grip) }
   claim writes_by_mode(old self, self, is_playing, mode, grip)
   claim writes_only_for_hand(old self, self, is_playing, mode, grip)
   claim if @is_writing() {
@@ -124,11 +128,12 @@ pub fn Automation.tick(edit self, is_playing: Bool, mode: Mode, grip: Grip) -> G
   if not is_playing { return Goal { now: before.position, ahead: before.position } }
 
   @mix.advance()
+  @watch.observe(grip)
   @phase.notice_hold(before, grip)
   here = Target { time: @mix.time, position: grip.position }
   match edit @phase {
     :following | :out_of_room => {}
-    :held(takeover) => if mode != :read and grip.is_in_control {
+    :held(takeover) => if mode != :read and grip.is_in_control and @watch is :disturbed {
       has_room = @mix.return_end() is some(end) and @draft.begin(takeover.join, here, end)
       @phase = if has_room { :writing(Recorder()) } else { :out_of_room }
     }

@@ -23,12 +23,13 @@ fn draw_line(edit levels: List<Level>, from: Target, to: Target) {
 // The plain version keeps a level for every millisecond, and writes straight into those.
 fn plain_pass(targets: [Target], start: Int, grips: [Grip], mode: Mode, wait: Int) -> List<Level> {
   var levels = List.filled_by(600, time => Level { position: level_of(targets, time), slack: 1 })
-  var taken_at = start, was_touched = false, is_writing = false
+  var taken_at = start, was_touched = false, is_writing = false, is_disturbed = false
   for at, grip in grips {
     here = Target { time: start + at + 1, position: grip.position }
     if grip.is_touching and not was_touched { taken_at = here.time - 1 }
     was_touched = grip.is_held and (was_touched or grip.is_touching)
-    if not is_writing and mode != :read and grip.is_held and grip.is_in_control {
+    is_disturbed = is_disturbed or grip.is_touching or (grip.position - grips[0].position).abs() > 8
+    if not is_writing and mode != :read and grip.is_held and grip.is_in_control and is_disturbed {
       draw_line(edit levels, Target { time: taken_at, position: levels[taken_at].position }, here)
       is_writing = true
     }

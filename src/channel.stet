@@ -74,6 +74,10 @@ pub spec fn Channel.is_stopped(self) -> Bool {
   if @automation is some(stored) { stored.is_stopped() } else { true }
 }
 
+pub spec fn Channel.is_new_pass(self) -> Bool {
+  if @automation is some(stored) { stored.watch is :starting } else { true }
+}
+
 // What it has written in this pass.
 pub spec fn Channel.written(self) -> [Written] {
   if @automation is some(stored) { stored.draft.points() } else { [] }
@@ -255,6 +259,7 @@ fn grip_of(hand: Hand, position: Position, has_gesture: Bool) -> Grip {
     is_held: hand.has_slider(),
     is_touching: hand.is_touching,
     is_in_control: has_gesture or (hand.is_touching and hand.coast.is_over),
+    is_moving: hand.is_moving,
   }
 }
 

@@ -14,11 +14,26 @@ const unseen_hold_ticks = 500
 pub const max_setbacks = 3
 pub type Setbacks = Int where 0 <= it <= max_setbacks
 
+// A slider that has gone no further than `jitter` in this many ticks is too slow to run on.
+const trail_ticks = 16
+type TrailIndex = Int where 0 <= it < trail_ticks
+
+// A slider's latest positions, in a ring.
+data Trail { positions: [Position; trail_ticks] = [0; trail_ticks], oldest: TrailIndex = 0 }
+
+// Returns the position that it forgets.
+fn Trail.add(edit self, position: Position) -> Position {
+  at = replace(edit @oldest, (@oldest + 1) % trail_ticks)
+  replace(edit @positions[at], position)
+}
+
 pub type Hand {
   pub readonly is_touching: Bool = false,
   pub readonly hold_left: Size = 0,
   pub readonly coast: Coast = Coast(),
-  pub readonly anchor: Position = 0,  // Where the motor or the hand last left the slider.
+  pub readonly anchor: Position = 0,     // Where the motor or the hand last left the slider.
+  pub readonly is_moving: Bool = false,  // Whether the slider is moving, and not by the motor.
+  trail: Trail = Trail {},
 }
   claim if @is_touching { @hold_left > 0 }
 
@@ -58,6 +73,9 @@ pub fn Hand.sense_movement(edit self, position: Position, power: Power) -> Posit
     @coast.observe(position, @is_touching)
     @anchor = position
   }
+
+  earlier = @trail.add(position)
+  @is_moving = @coast.is_over and (position - earlier).abs() > jitter
 
   if (position - @anchor).abs() <= jitter { return none }
   if not @is_touching { @hold_left = max(@hold_left, unseen_hold_ticks) }

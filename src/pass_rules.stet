@@ -2,6 +2,7 @@
 
 import ./automation { Automation, Grip, Mode }
 import ./mix { is_on_mix, level_at }
+import ./pass_watch { PassWatch }
 import ./recorder { Point, is_straight }
 import ./stretches { drafted_level, is_spliced }
 import ./units { Position, last_tick }
@@ -36,6 +37,30 @@ spec fn has_same_limits(before: Automation, after: Automation) -> Bool {
     and after.draft.room.size == before.draft.room.size
 }
 
+// A slider is disturbed once it's touched in a pass, or is more than 8 counts from where it first
+// stood in it. That's where it was in the first tick, unless a hand had left it moving.
+pub spec fn watches_pass(from: PassWatch, to: PassWatch, grip: Grip) -> Bool {
+  if grip.is_touching { return to is :disturbed }
+  match from {
+    :starting => if grip.is_moving {
+      to is :running_on(_)
+    } else {
+      to == :standing_at(grip.position)
+    }
+    :running_on(_) => to is :running_on(_) or to == :standing_at(grip.position)
+    :standing_at(place) => if (grip.position - place).abs() > 8 {
+      to is :disturbed
+    } else {
+      to == from
+    }
+    :disturbed => to is :disturbed
+  }
+}
+
+spec fn may_begin(after: Automation, mode: Mode, grip: Grip) -> Bool {
+  mode != :read and grip.is_held and grip.is_in_control and after.watch is :disturbed
+}
+
 // Nothing is written, and no latch is set, until a hand is surely in control in a pass.
 pub spec fn writes_only_for_hand(
   before: Automation,
@@ -45,7 +70,7 @@ pub spec fn writes_only_for_hand(
   grip: Grip,
 ) -> Bool {
   before.is_writing()
-    or (is_playing and mode != :read and grip.is_held and grip.is_in_control)
+    or (is_playing and may_begin(after, mode, grip))
     or (after.draft.points() == before.draft.points() and not after.is_writing())
 }
 
@@ -64,7 +89,7 @@ pub spec fn writes_by_mode(
   if not is_playing { return true }
   if before.is_out_of_room() { return after.is_out_of_room() and points == earlier }
 
-  is_due = before.is_writing() or (mode != :read and grip.is_held and grip.is_in_control)
+  is_due = before.is_writing() or may_begin(after, mode, grip)
   if not is_due {
     return not after.is_out_of_room()
       and after.taken_at() == (if grip.is_held { join_time(before, grip) } else { after.mix.time })

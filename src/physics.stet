@@ -1,7 +1,7 @@
 // How a real slider coasts, for the proof that coasting makes no edit. The driver doesn't use this.
 
 import ./channel { Channel, Response }
-import ./rules { gives_back, obeys_touch, records_every_hand, watches_coast }
+import ./rules { gives_back, obeys_touch, plays_stored_mix, records_every_hand, watches_coast }
 import ./settings { Settings }
 import ./units { Position, Reading, max_position }
 
@@ -135,6 +135,36 @@ pub proof fn keeps_watching(
       and (position - place).abs() <= 12
       and (after.servo.power != 0 or is_left_at(after, place))
   }
+}
+
+// Whether nothing shows that a hand has moved a slider from this place, in this pass. Either it has
+// no gesture and none is due, or it hasn't left where the pass found it.
+pub spec fn is_unmoved(channel: Channel, place: Position) -> Bool {
+  watch = channel.automation?.watch else return true
+  is_quiet = not channel.recorder.is_recording()
+    and (channel.position is none or is_there(channel.hand.anchor, place))
+  is_quiet or match watch {
+    :starting | :running_on(_) => true
+    :standing_at(start) => is_there(start, place)
+    :disturbed => false
+  }
+}
+
+pub proof fn stays_unmoved(
+  before: Channel,
+  after: Channel,
+  reading: Reading,
+  response: Response,
+  is_playing: Bool,
+  from: Position,
+  to: Position,
+) {
+  require is_unmoved(before, from), before.position is none or after.position is not none
+  require to == from or before.servo.power != 0 or not before.hand.coast.is_over
+  require after.position is none or is_there(after.position, to), not after.hand.is_touching
+  require records_every_hand(before, after, response)
+  require plays_stored_mix(before, after, is_playing, reading)
+  claim is_unmoved(after, to)
 }
 
 spec fn is_there(position: Position?, place: Position) -> Bool {

@@ -4,7 +4,7 @@ import ./automation { Grip }
 import ./channel { Channel, Response }
 import ./coast { Coast }
 import ./mix { is_on_mix }
-import ./pass_rules { plays_mix, writes_by_mode }
+import ./pass_rules { plays_mix, watches_pass, writes_by_mode }
 import ./recorder { Point, is_straight }
 import ./sensors { is_filtered }
 import ./servo { Servo }
@@ -216,9 +216,11 @@ pub spec fn plays_stored_mix(
     is_in_control: before.recorder.is_recording()
       or is_moved
       or (is_touching and after.hand.coast.is_over),
+    is_moving: after.hand.is_moving,
   }
 
   plays_mix(from, to, is_playing, after.target, after.target_ahead)
+    and (not is_playing or watches_pass(from.watch, to.watch, grip))
     and writes_by_mode(from, to, is_playing, before.mode, grip)
 }
 
@@ -230,7 +232,9 @@ pub spec fn writes_only_hands(
   is_playing: Bool,
 ) -> Bool {
   if after.written() == before.written() and not after.is_writing() { return true }
-  is_begun = before.mode != :read and (after.hand.is_touching or after.recorder.is_recording())
+  is_begun = before.mode != :read
+    and (after.hand.is_touching or after.recorder.is_recording())
+    and after.automation?.watch == :disturbed
   is_playing
     and (before.is_writing() or is_begun)
     and unpowered_ticks(before) >= 64

@@ -2,6 +2,7 @@
 
 import faders { Mode }
 import random
+import ./bench { Bench }
 import ./scene { full_studio, is_flat, level_at, mixes_of, play_until, scene }
 import ./studio { Curve, Studio }
 
@@ -69,6 +70,18 @@ test "a glove that keeps moving through a locate is written within 100 ms" {
 
   // A position is a tick or two behind the slider.
   for slider, mix in mixes_of(studio) { expect level_at(mix, 102).is_near(levels[slider], 12.0) }
+}
+
+test "a gesture from before a pass has to move more than 8 counts in it to write" {
+  (position, is_written) = each((1092, false), (1108, false), (1091, true), (1109, true))
+  var bench = Bench()
+  bench.driver.load_mix(0, scene)
+  bench.driver.set_mode(0, :latch)
+  bench.feed(1100, ticks: 20)
+  bench.driver.play()
+  bench.feed(position, ticks: 100)
+  bench.driver.stop()
+  expect (bench.driver.stored_mix(0) != scene[..]) == is_written
 }
 
 // A hand may nudge, resist or throw a slider, which can then still be running on in the next pass.

@@ -20,7 +20,12 @@ pub fn scene_studio(seed: Int, mode: Mode = :read, settings: Settings = Settings
 }
 
 // All sixteen sliders have this mix, and have settled at its start.
-pub fn full_studio(seed: Int, mix: [Target], mode: Mode, settings: Settings = Settings {}) -> Studio {
+pub fn full_studio(
+  seed: Int,
+  mix: [Target],
+  mode: Mode,
+  settings: Settings = Settings {},
+) -> Studio {
   var studio = Studio { driver: Driver(settings), desk: Desk(seed, mix[0].position) }
   for slider in 0..16 {
     studio.driver.load_mix(slider, mix)

@@ -18,7 +18,8 @@ pub data Studio {
   was_pushed: [Bool; 16] = [false; 16],
 }
 
-// How a hand's speed changes in a pull. A smooth one has the least jerk, which is how a hand reaches.
+// How a hand's speed changes in a pull. A smooth one has the least jerk, which is how a hand
+// reaches.
 pub type Curve = steady | smooth | slowing
 
 // How much of its distance a pull has covered, after this share of its time.
