@@ -1,0 +1,38 @@
+// Movements that are too small, or too slow, to tell from noise.
+
+import ./scene { full_studio, mixes_of, targets_of }
+import ./studio { Studio }
+
+const two_fades =
+  targets_of([(0, 2000), (30_000, 2000), (34_000, 3500), (50_000, 3500), (55_000, 0)])
+
+fn brush(edit studio: Studio, distance: Int = 15) {
+  studio.grab_all(is_gloved: true)
+  studio.pull_all(distance, 200)
+  studio.let_all_go()
+}
+
+test "a brush of a glove doesn't wipe a mix long afterward" {
+  var studio = full_studio(2, two_fades, :latch)
+  brush(edit studio)
+  studio.run(5000)
+  edits = copy studio.edits
+
+  studio.driver.play()
+  studio.run(60_000)
+  studio.driver.stop()
+  expect studio.edits == edits and edits[9].is_empty() and edits[0].is_empty()
+  expect mixes_of(studio).all(mix => mix == two_fades)
+}
+
+test "a brush during a pass starts no gesture more than 2 s afterward" {
+  var studio = full_studio(each(0..8), two_fades, :latch)
+  studio.driver.play()
+  studio.run(1000)
+  brush(edit studio)
+  brushed_at = studio.driver.now
+  studio.run(28_000)
+  for edits in studio.edits {
+    expect edits.all(made => made.kind != :start or made.time <= brushed_at + 2000)
+  }
+}
