@@ -155,6 +155,26 @@ pub fn moved_slider_makes_edit(
   true
 }
 
+// An untouched slider that has stood still for 2 s never starts a gesture, whatever moved it before.
+pub fn still_slider_starts_no_gesture(
+  edit driver: Driver,
+  slider: SliderIndex,
+  session: [[Reading; slider_count]],
+  place: Position,
+) -> Bool {
+  claim result
+
+  for at, readings in session {
+    response = driver.tick(readings)[slider]
+    if driver.is_touched(slider) or not is_near(driver, slider, place, 4) { return true }
+
+    // This leaves 100 ms for the filter, and for ticks that are held up.
+    if at >= 1900 and response.hand_edit?.kind == :start { return false }
+  }
+
+  true
+}
+
 // With no touch and no gesture, a pass leaves a slider's mix identical, however the slider jams and
 // whatever happens to the others.
 pub fn pass_without_hand_changes_nothing(

@@ -1,5 +1,6 @@
 // Movements that are too small, or too slow, to tell from noise.
 
+import ./bench { Bench }
 import ./scene { full_studio, mixes_of, targets_of }
 import ./studio { Studio }
 
@@ -35,4 +36,23 @@ test "a brush during a pass starts no gesture more than 2 s afterward" {
   for edits in studio.edits {
     expect edits.all(made => made.kind != :start or made.time <= brushed_at + 2000)
   }
+}
+
+type Nudge = Int where -8 <= it <= 8
+
+test "the worst noise starts no gesture 2 s after any nudge, even in a long hold" (
+  nudge: Nudge,
+  wait: u8,
+  is_resisting: Bool,
+) {
+  var bench = Bench()
+  if is_resisting {
+    bench.send(2000)
+    bench.feed(1000, ticks: 4300)
+  }
+
+  bench.feed(1000, ticks: 8 * Int(wait))
+  bench.feed(1000 + nudge, ticks: 2000)
+  for noise in [4, -4, 4] { bench.feed(1000 + nudge + noise, ticks: 5) }
+  expect bench.edits.is_empty()
 }
