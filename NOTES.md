@@ -15,6 +15,7 @@
 9. A stored mix's times strictly increase.
 10. A retime only moves a mix in time. It makes up no level.
 11. A refused retime changes nothing, on any slider.
+12. An untouched slider that has stood still for 2 s never starts a gesture, playing or stopped.
 
 ## Other rules
 - The hardware has a 1 ms tick, a 12-bit position over 100 mm with up to 4 counts of noise, and a motor that takes a signed power in thousandths. Other sliders would need the constants in src/glide.stet, src/friction.stet, src/coast.stet and src/hand.stet checked.
@@ -23,7 +24,7 @@
 - Rule 2 comes before rule 6. Nothing is recorded for 64 ms after the motor stops or the driver starts, so a nudge that's over within that time makes no edit. The wait goes on, 32 ms at a time, while the slider is still slowing down, even if it's a hand that's slowing it, and once more if it ran on a millimeter before it stopped or turned. With no touch, it lasts at least 96 ms if the slider ran on over 8 counts and stopped, or is going back against the motor's last push.
 - So a quick grab of a moving slider is lost: a bare pull that's over in 60 ms, and perhaps a gloved one of under 400 ms. A slower one loses its beginning.
 - Rule 2 has a limit. A still gloved finger under a twenty-fourth of the usual stiffness often makes an edit as it springs back. Up to a tenth of the usual, any finger can, up to once in 2,000 times. In touch or latch mode, that gesture is written like any other.
-- A movement of 8 counts or fewer may be noise, and doesn't start a gesture. When a hold ends, the count starts afresh.
+- A movement of 8 counts or fewer may be noise, and doesn't start a gesture. But noise can carry a smaller nudge over that, for up to 2 s afterward. When a hold ends, the count starts afresh.
 - A slider wakes when it reads more than 4 counts outside its tolerance, so it may rest up to 8 outside it. It doesn't wake if the mix will reach it within 32 ms.
 - A fade that's slower than about 10 mm a second is followed in steps of about half a millimeter.
 - A hand keeps a slider for 50 ms after a touch, or for 500 ms after any movement or resistance with no touch. Each resisted move in a row doubles that, up to 4 s, until a move finishes. A touch cuts any longer wait back to 50 ms.

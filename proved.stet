@@ -4,8 +4,8 @@
 import ./faders { Driver, Position, Reading, SliderIndex, slider_count }
 import ./src/mix { level_at, stands_at }
 import ./src/physics {
-  Course, is_coasting, is_left_at, is_seen_to_stop, is_unmoved, is_watched, keeps_watching,
-  sees_stop, stays_unmoved, stops_or_slows,
+  Course, is_coasting, is_left_at, is_renewed_in_time, is_seen_to_stop, is_unmoved, is_watched,
+  keeps_watching, sees_stop, stays_unmoved, stops_or_slows,
 }
 import ./src/rules { lands, nears_rest }
 import ./src/units { last_tick }
@@ -115,8 +115,9 @@ pub fn stray_slider_sets_off(
   false
 }
 
-// Once a slider has stood still for 65 ms after a move, it can't be moved 13 counts without a
-// gesture, however slowly that's done and whatever the touch sensor says.
+// Once a slider has stood still for 65 ms or more since a move, it can't be moved 13 counts without
+// a gesture. A glove has to do that in under 900 ms. A bare finger can take as long as it likes,
+// even if the touch keeps dropping out.
 pub fn moved_slider_makes_edit(
   edit driver: Driver,
   slider: SliderIndex,
@@ -124,7 +125,7 @@ pub fn moved_slider_makes_edit(
   place: Position,
   later: [[Reading; slider_count]],
 ) -> Bool {
-  proved require session.size == 65 and driver.channel(slider).servo.power != 0
+  proved require session.size >= 65 and driver.channel(slider).servo.power != 0
   claim result
 
   for at, readings in session {
@@ -136,26 +137,38 @@ pub fn moved_slider_makes_edit(
     if response.power != 0 or not is_near(driver, slider, place, 4) { return true }
   }
 
+  var ticks_left = 900
   for readings in later {
-    invariant is_left_at(driver.channel(slider), place)
+    invariant 1 < ticks_left <= 900 and is_left_at(driver.channel(slider), place, ticks_left)
 
     was_held = driver.is_held(slider)
     spec before = driver.channel(slider)
     response = driver.tick(readings)[slider]
     spec after = driver.channel(slider)
-    proof keeps_watching(before, after, readings[slider], driver.settings, response, place)
+    proof keeps_watching(
+      before,
+      after,
+      readings[slider],
+      driver.settings,
+      response,
+      place,
+      ticks_left,
+    )
     if response.hand_edit?.kind == :start { return true }
 
     // When a hold ends, the driver measures afresh from where the hand left the slider.
     if was_held and not driver.is_held(slider) { return true }
     if not is_near(driver, slider, place, 12) { return false }
-    if response.power != 0 { return true }
+
+    ticks_left = if driver.is_touched(slider) { 900 } else { ticks_left - 1 }
+    if response.power != 0 or ticks_left == 1 { return true }
   }
 
   true
 }
 
-// An untouched slider that has stood still for 2 s never starts a gesture, whatever moved it before.
+// An untouched slider that has stood still for 2 s never starts a gesture, whatever moved it
+// before.
 pub fn still_slider_starts_no_gesture(
   edit driver: Driver,
   slider: SliderIndex,
@@ -165,6 +178,8 @@ pub fn still_slider_starts_no_gesture(
   claim result
 
   for at, readings in session {
+    invariant is_renewed_in_time(driver.channel(slider), place, at)
+
     response = driver.tick(readings)[slider]
     if driver.is_touched(slider) or not is_near(driver, slider, place, 4) { return true }
 

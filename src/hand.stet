@@ -27,11 +27,32 @@ fn Trail.add(edit self, position: Position) -> Position {
   replace(edit @positions[at], position)
 }
 
+// A nudge can leave a slider just under `jitter` from its anchor, and noise would carry a reading
+// over in the end. So an anchor is renewed this often. It goes to where the slider was at the
+// renewal before, so that a movement that's under way isn't split in two.
+const renewal_ticks = 900
+type RenewalTicks = Int where 1 <= it <= renewal_ticks
+
+// Where a hand's movement is measured from.
+pub data Anchor { position: Position, next: Position, ticks_left: RenewalTicks }
+
+fn Anchor.new(position: Position) -> Anchor {
+  Anchor { position, next: position, ticks_left: renewal_ticks }
+}
+
+fn Anchor.age(edit self, position: Position) {
+  if @ticks_left > 1 {
+    @ticks_left -= 1
+  } else {
+    self = Anchor { position: @next, next: position, ticks_left: renewal_ticks }
+  }
+}
+
 pub type Hand {
   pub readonly is_touching: Bool = false,
   pub readonly hold_left: Size = 0,
   pub readonly coast: Coast = Coast(),
-  pub readonly anchor: Position = 0,     // Where the motor or the hand last left the slider.
+  pub readonly anchor: Anchor = Anchor(0),
   pub readonly is_moving: Bool = false,  // Whether the slider is moving, and not by the motor.
   trail: Trail = Trail {},
 }
@@ -61,7 +82,7 @@ pub fn Hand.sense_touch(
     // The hand may have stopped just under `jitter` from the anchor. Noise would then carry the
     // reading over it, long after the hand had gone. But a touch may only have dropped out, so a
     // movement that isn't in a gesture yet goes on counting until the hold ends.
-    if (was_touching and is_recording) or @hold_left == 0 { @anchor = position }
+    if (was_touching and is_recording) or @hold_left == 0 { @anchor = Anchor(position) }
   }
 }
 
@@ -71,15 +92,22 @@ pub fn Hand.sense_movement(edit self, position: Position, power: Power) -> Posit
   if power != 0 { @coast = Coast(power) }
   if not @coast.is_over {
     @coast.observe(position, @is_touching)
-    @anchor = position
+    @anchor = Anchor(position)
   }
 
   earlier = @trail.add(position)
   @is_moving = @coast.is_over and (position - earlier).abs() > jitter
 
-  if (position - @anchor).abs() <= jitter { return none }
+  from = @anchor.position
+  if (position - from).abs() <= jitter {
+    // A bare finger's movement adds up, however slow it is.
+    if @is_touching { @anchor = Anchor(from) } else { @anchor.age(position) }
+    return none
+  }
+
   if not @is_touching { @hold_left = max(@hold_left, unseen_hold_ticks) }
-  replace(edit @anchor, position)
+  @anchor = Anchor(position)
+  from
 }
 
 // Each setback doubles the wait, so that a hand that stays isn't tugged at twice a second.

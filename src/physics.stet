@@ -33,7 +33,9 @@ pub spec fn is_watched(channel: Channel, course: Course, ticks: Size) -> Bool {
 
   coast = channel.hand.coast
   if coast.is_over {
-    return step(course.places, ticks) == 0 and course.reads_as(ticks, channel.hand.anchor)
+    return step(course.places, ticks) == 0
+      and course.reads_as(ticks, channel.hand.anchor.position)
+      and course.reads_as(ticks, channel.hand.anchor.next)
   }
 
   marked_at = ticks - 32 + coast.ticks_to_skip
@@ -75,14 +77,14 @@ proof fn was_faster(places: [u32], at: Int, ago: Int) {
 }
 
 // What the driver knows once a slider has stood at this place for this many ticks since its power.
-pub spec fn is_seen_to_stop(channel: Channel, place: Position, ticks: Size) -> Bool {
+pub spec fn is_seen_to_stop(channel: Channel, place: Position, ticks: Int) -> Bool {
   if channel.recorder.is_recording() or (channel.servo.power != 0) != (ticks == 0) { return false }
   if ticks == 0 { return true }
 
   coast = channel.hand.coast
   is_there(channel.position, place)
     and (not channel.hand.has_slider() or channel.servo.is_idle())
-    and is_there(channel.hand.anchor, place)
+    and is_anchored_at(channel, place)
     and (coast.is_over
       or (is_there(coast.newer, place)
         and if coast.older is none {
@@ -99,7 +101,7 @@ pub proof fn sees_stop(
   place: Position,
   ticks: Size,
 ) {
-  require ticks < 65, is_seen_to_stop(before, place, ticks)
+  require is_seen_to_stop(before, place, ticks)
   require obeys_touch(after, response, false), watches_coast(before, after)
   require records_every_hand(before, after, response)
   claim if after.servo.power == 0 and is_there(after.position, place) {
@@ -107,13 +109,16 @@ pub proof fn sees_stop(
   }
 }
 
-// Whether the driver is watching for a hand to move a slider from this place.
-pub spec fn is_left_at(channel: Channel, place: Position) -> Bool {
+// Whether the driver is watching for a hand to move a slider from this place, and will be for this
+// many more ticks even with no touch.
+pub spec fn is_left_at(channel: Channel, place: Position, ticks: Int) -> Bool {
+  anchor = channel.hand.anchor
   not channel.recorder.is_recording()
     and channel.servo.power == 0
     and channel.position is not none
     and channel.hand.coast.is_over
-    and is_there(channel.hand.anchor, place)
+    and is_there(anchor.position, place)
+    and (is_there(anchor.next, place) or anchor.ticks_left >= ticks)
     and (not channel.hand.has_slider() or channel.servo.is_idle())
 }
 
@@ -124,16 +129,18 @@ pub proof fn keeps_watching(
   settings: Settings,
   response: Response,
   place: Position,
+  ticks: Int,
 ) {
-  require is_left_at(before, place), after.position is not none
+  require is_left_at(before, place, ticks), 1 < ticks <= 900, after.position is not none
   require obeys_touch(after, response, false), watches_coast(before, after)
   require records_every_hand(before, after, response), gives_back(before, after, reading, settings)
 
   spec is_let_go = before.hand.has_slider() and not after.hand.has_slider()
+  spec left = if after.hand.is_touching { 900 } else { ticks - 1 }
   claim if response.hand_edit?.kind != :start and not is_let_go {
     after.position is some(position)
       and (position - place).abs() <= 12
-      and (after.servo.power != 0 or is_left_at(after, place))
+      and (after.servo.power != 0 or is_left_at(after, place, left))
   }
 }
 
@@ -142,7 +149,7 @@ pub proof fn keeps_watching(
 pub spec fn is_unmoved(channel: Channel, place: Position) -> Bool {
   watch = channel.automation?.watch else return true
   is_quiet = not channel.recorder.is_recording()
-    and (channel.position is none or is_there(channel.hand.anchor, place))
+    and (channel.position is none or is_anchored_at(channel, place))
   is_quiet or match watch {
     :starting | :running_on(_) => true
     :standing_at(start) => is_there(start, place)
@@ -165,6 +172,17 @@ pub proof fn stays_unmoved(
   require records_every_hand(before, after, response)
   require plays_stored_mix(before, after, is_playing, reading)
   claim is_unmoved(after, to)
+}
+
+// Whether the anchor will be at this place, if the slider has been there for this many ticks.
+pub spec fn is_renewed_in_time(channel: Channel, place: Position, ticks: Int) -> Bool {
+  anchor = channel.hand.anchor
+  is_anchored_at(channel, place)
+    or ticks + anchor.ticks_left <= if is_there(anchor.next, place) { 1800 } else { 900 }
+}
+
+spec fn is_anchored_at(channel: Channel, place: Position) -> Bool {
+  is_there(channel.hand.anchor.position, place) and is_there(channel.hand.anchor.next, place)
 }
 
 spec fn is_there(position: Position?, place: Position) -> Bool {

@@ -80,11 +80,11 @@ spec fn gives_way(before: Channel, after: Channel) -> Bool {
     and after.servo.setbacks == min(before.servo.setbacks + 1, 3)
 }
 
-// Whether a slider is more than 8 counts from its anchor, where the motor or a hand left it.
+// Whether a slider is more than 8 counts from its anchor.
 spec fn is_moved_by_hand(before: Channel, after: Channel) -> Bool {
   not is_being_left(before, after)
     and after.position is some(position)
-    and (position - before.hand.anchor).abs() > 8
+    and (position - before.hand.anchor.position).abs() > 8
 }
 
 // Whether the motor may still be moving a slider, or a hand is letting go of it in this tick.
@@ -99,15 +99,29 @@ pub spec fn records_every_hand(before: Channel, after: Channel, response: Respon
   is_moved = is_moved_by_hand(before, after)
   (was_recording, is_recording) = (before.recorder.is_recording(), after.recorder.is_recording())
   position = after.position else return response.hand_edit is none
-  is_anchored = is_moved or is_being_left(before, after)
   is_start = response.hand_edit?.kind == :start
 
-  after.hand.anchor == (if is_anchored { position } else { before.hand.anchor })
+  renews_anchor(before, after, position)
     and is_recording == (is_moved or (was_recording and after.hand.has_slider()))
     and is_start == (is_recording and not was_recording)
     and (response.hand_edit?.kind == :end) == (was_recording and not is_recording)
     and (response.hand_edit is none or was_recording or is_recording)
-    and (not is_start or response.hand_edit?.position == before.hand.anchor)
+    and (not is_start or response.hand_edit?.position == before.hand.anchor.position)
+}
+
+// The anchor is where the motor or a hand left the slider. After each 900 ticks with no touch, it
+// moves to where the slider was 900 ticks before.
+spec fn renews_anchor(before: Channel, after: Channel, position: Position) -> Bool {
+  (from, to) = (before.hand.anchor, after.hand.anchor)
+  if is_moved_by_hand(before, after) or is_being_left(before, after) {
+    (to.position, to.next) == (position, position) and to.ticks_left >= 899
+  } else if after.hand.is_touching {
+    (to.position, to.next, to.ticks_left) == (from.position, from.position, 900)
+  } else if from.ticks_left == 1 {
+    (to.position, to.next, to.ticks_left) == (from.next, position, 900)
+  } else {
+    (to.position, to.next, to.ticks_left) == (from.position, from.next, from.ticks_left - 1)
+  }
 }
 
 // There's only an edit once the motor has been off for 64 ticks, and a gesture only starts with a

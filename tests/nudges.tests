@@ -56,3 +56,22 @@ test "the worst noise starts no gesture 2 s after any nudge, even in a long hold
   for noise in [4, -4, 4] { bench.feed(1000 + nudge + noise, ticks: 5) }
   expect bench.edits.is_empty()
 }
+
+test "a glove at 1 mm a second, or a quarter of that, is recorded, and a bare finger far slower" {
+  (is_gloved, distance, ticks) = each((true, 164, 4000), (true, 82, 8000), (false, 60, 60_000))
+  var studio = full_studio(1, targets_of([(0, 2000)]), :touch)
+  studio.grab_all(is_gloved)
+  studio.pull_all(distance, ticks)
+  for edits in studio.edits {
+    expect edits.first() is some(start) and (start.position - 2000).abs() <= 8
+  }
+}
+
+test "a creep of 17 counts in 900 ms is noticed through the worst noise, whenever it begins" (
+  wait: u8,
+) {
+  var bench = Bench()
+  bench.feed(1004, ticks: 2000 + 4 * Int(wait))
+  for tick in 0..900 { bench.feed(996 + tick * 18 / 900) }
+  expect bench.edits.first()?.kind == :start
+}
