@@ -1,9 +1,11 @@
 // A gloved hand that keeps still after a move, so that the return presses on it.
 
+import faders { Settings }
+import random
 import ./scene {
   full_studio, is_flat, level_at, mixes_of, play_until, runs_straight, scene, targets_of,
 }
-import ./studio { Studio }
+import ./studio { Curve, Studio }
 
 const flat = targets_of([(0, 3000), (12_000, 3000)])
 
@@ -72,4 +74,36 @@ test "a still glove that only resists a fade writes nothing" {
   play_until(edit studio, 8000)
   studio.driver.stop()
   expect mixes_of(studio).all(mix => mix == scene)
+}
+
+test "the mix stays wherever a glove keeps the slider, and comes back within 4 s of it" (
+  seed: Int,
+) {
+  var rng = random.new(seed)
+  (way, return_time) = (if rng.chance(0.5) { 1 } else { -1 }, 300 + rng.below(2000))
+
+  // The mix may be fading away from the hand.
+  start = 2000 - way * rng.below(500)
+  mix = targets_of([(0, start), (8000, start - way * rng.below([1, 1500][rng.below(2)]))])
+  var studio = full_studio(seed, mix, :touch, Settings { return_time })
+  play_until(edit studio, 300)
+  for slider in 0..16 {
+    studio.grab(slider, is_gloved: true, stiffness: 8.0 + 40.0 * rng.float())
+  }
+
+  studio.pull_all(way * (300 + rng.below(1500)), 700, Curve.all[rng.below(3)])
+  play_until(edit studio, 1200)
+  levels = studio.desk.sliders.map(slider => slider.position)
+
+  lifted_at = 1500 + rng.below(6000)
+  play_until(edit studio, lifted_at)
+  studio.let_all_go()
+  back_at = lifted_at + 4000 + return_time
+  play_until(edit studio, back_at)
+  studio.driver.stop()
+  for slider, written in mixes_of(studio) {
+    // A return that the glove didn't stay to resist may have begun just before it lifted.
+    expect is_flat(written, levels[slider], 1200, lifted_at - 500)
+    expect level_at(written, back_at).is_near(level_at(mix, back_at), 1.0)
+  }
 }
