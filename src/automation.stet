@@ -26,10 +26,14 @@ pub data Grip {
   is_moving: Bool = false,  // Whether a hand has it on the move, or has just thrown it.
 }
 
+fn Grip.is_resisting(self) -> Bool { @is_held and not @is_touching and not @is_in_control }
+
 // Where the mix was when a hold began, in case that hold comes to write.
 data Takeover { join: Target, is_touched: Bool }
 
-type Phase = following | held(Takeover) | writing(Recorder) | out_of_room
+// While a hand only resists a return, the mix keeps its level. The slider's position isn't written,
+// since the motor has pressed it into the hand.
+type Phase = following | held(Takeover) | writing(Recorder) | keeping | out_of_room
 
 pub type Automation {
   pub readonly mix: StoredMix,
@@ -43,6 +47,10 @@ pub type Automation {
   claim if @earlier is some(earlier) { earlier.return_time == @mix.return_time }
 
 pub spec fn Automation.is_writing(self) -> Bool { @phase is :writing(_) }
+
+pub spec fn Automation.is_keeping(self) -> Bool { @phase is :keeping }
+
+pub spec fn Automation.is_following(self) -> Bool { @phase is :following }
 
 pub spec fn Automation.is_stopped(self) -> Bool {
   @draft.points().is_empty() and @phase is :following | :out_of_room
@@ -127,9 +135,10 @@ pub fn Automation.tick(edit self, is_playing: Bool, mode: Mode, grip: Grip) -> G
   before = Target { time: @mix.time, position: @level() }
   if not is_playing { return Goal { now: before.position, ahead: before.position } }
 
+  is_returning = @draft.return_level(before.time) is not none
   @mix.advance()
   @watch.observe(grip)
-  @phase.notice_hold(before, grip)
+  @phase.notice_hold(before, grip, is_returning)
   here = Target { time: @mix.time, position: grip.position }
   match edit @phase {
     :following | :out_of_room => {}
@@ -145,6 +154,10 @@ pub fn Automation.tick(edit self, is_playing: Bool, mode: Mode, grip: Grip) -> G
       } else if mode != :latch and not grip.is_held {
         @phase = :following
       }
+    }
+    :keeping => {
+      has_room = @mix.return_end() is some(end) and @draft.keep_level(here.time, end)
+      if not has_room { @phase = :out_of_room } else if not grip.is_held { @phase = :following }
     }
   }
 
@@ -165,10 +178,18 @@ fn Automation.level_ahead(self) -> Position {
 }
 
 // A hold with no touch may be a jam, so a finger that comes during one takes the slider afresh.
-fn Phase.notice_hold(edit self, before: Target, grip: Grip) {
+fn Phase.notice_hold(edit self, before: Target, grip: Grip, is_returning: Bool) {
   is_new = match self {
+    :following if is_returning and grip.is_resisting() => {
+      self = :keeping
+      return
+    }
     :following => true
     :held(takeover) => grip.is_touching and not takeover.is_touched
+    :keeping => {
+      if grip.is_in_control { self = :writing(Recorder()) }
+      return
+    }
     :writing(_) | :out_of_room => return
   }
 
@@ -193,7 +214,7 @@ spec fn Phase.is_at(
     return match self {
       :following | :out_of_room => true
       :held(takeover) => takeover.join.time <= time and is_taken_from(targets, takeover.join)
-      :writing(_) => false
+      :writing(_) | :keeping => false
     }
   }
 
@@ -205,6 +226,7 @@ spec fn Phase.is_at(
       :following | :out_of_room => true
       :held(takeover) => latest.time <= takeover.join.time <= time
         and takeover.join.position == drafted_level(targets, points, takeover.join.time)
+      :keeping => latest.time == time
       :writing(recorder) => latest.time == time
         and (recorder.stroke.is_empty()
           or (recorder.stroke[0] == point_at(corner)

@@ -24,8 +24,10 @@ fn draw_line(edit levels: List<Level>, from: Target, to: Target) {
 fn plain_pass(targets: [Target], start: Int, grips: [Grip], mode: Mode, wait: Int) -> List<Level> {
   var levels = List.filled_by(600, time => Level { position: level_of(targets, time), slack: 1 })
   var taken_at = start, was_touched = false, is_writing = false, is_disturbed = false
+  var left: Target? = none  // Where a hand last left the slider.
+  var was_held = false, is_kept = false
   for at, grip in grips {
-    here = Target { time: start + at + 1, position: grip.position }
+    var here = Target { time: start + at + 1, position: grip.position }
     if grip.is_touching and not was_touched { taken_at = here.time - 1 }
     was_touched = grip.is_held and (was_touched or grip.is_touching)
     is_disturbed = is_disturbed or grip.is_touching or (grip.position - grips[0].position).abs() > 8
@@ -34,14 +36,25 @@ fn plain_pass(targets: [Target], start: Int, grips: [Grip], mode: Mode, wait: In
       is_writing = true
     }
 
+    // Resistance takes back a return, and the level is kept until a hand is in control again.
+    is_resisted = grip.is_held and not (was_held or grip.is_touching or grip.is_in_control)
+    if not is_writing and is_resisted and left is some(from) and here.time <= from.time + wait {
+      draw_line(edit levels, from, Target { ..from, time: here.time })
+      (is_writing, is_kept) = (true, true)
+    }
+
+    was_held = grip.is_held
     if not grip.is_held { taken_at = here.time }
     if not is_writing { continue }
 
-    levels[here.time] = Level { position: here.position, slack: 8 }
+    is_kept = is_kept and not grip.is_in_control
+    if is_kept and left is some(from) { here.position = from.position }
+    left = here
+    levels[here.time] = Level { position: here.position, slack: if is_kept { 0 } else { 8 } }
     if at == grips.size - 1 or (mode == :touch and not grip.is_held) {
       end = Target { time: here.time + wait, position: level_of(targets, here.time + wait) }
       draw_line(edit levels, here, end)
-      is_writing = false
+      (is_writing, is_kept) = (false, false)
     }
   }
 

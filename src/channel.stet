@@ -44,6 +44,7 @@ pub fn Channel.new() -> Channel { Channel {} }
 pub spec fn Channel.is_at(self, time: Int) -> Bool {
   @track.is_at(time)
     and (not @is_writing() or (@servo.is_idle() and @hand.coast.is_over))
+    and (not @is_keeping() or (@servo.is_idle() and not @recorder.is_recording()))
     and if @recorder.stroke.last() is some(latest) {
       latest.time == time and @position == latest.position and @hand.has_slider()
     } else {
@@ -69,6 +70,8 @@ pub spec fn Channel.differs_only_in_automation(self, before: Channel) -> Bool {
 }
 
 pub spec fn Channel.is_writing(self) -> Bool { @automation is some(stored) and stored.is_writing() }
+
+pub spec fn Channel.is_keeping(self) -> Bool { @automation is some(stored) and stored.is_keeping() }
 
 pub spec fn Channel.is_stopped(self) -> Bool {
   if @automation is some(stored) { stored.is_stopped() } else { true }
@@ -193,7 +196,7 @@ pub fn Channel.tick(
   require now > 0
   proved require @is_at(now - 1)
   proved require if is_playing and @automation is some(stored) { stored.mix.time < last_tick }
-  proved require is_playing or not @is_writing()
+  proved require is_playing or not (@is_writing() or @is_keeping())
   claim @is_at(now)
   claim never panics
   claim result.power == @servo.power

@@ -10,7 +10,7 @@ import ./stretches {
   is_taken_from, kept_count,
 }
 import ./track { Target, position_between }
-import ./units { Position }
+import ./units { Position, Tick }
 
 // The old mix takes over again after a point that ends a return.
 pub data Written { target: Target, ends_return: Bool = false }
@@ -70,6 +70,15 @@ pub fn Draft.extend(edit self, is_bend: Bool, latest: Target, return_end: Target
   end_stretch(edit @room, at, latest, return_end)
   @used = at + 2
   true
+}
+
+// Takes back the latest return, and keeps the level that it began from until this time.
+pub fn Draft.keep_level(edit self, time: Tick, return_end: Target) -> Bool {
+  proved require @points().size > 0
+
+  if @used == 0 { panic("a stretch has begun") }
+  (corner, latest) = (@room[@used - 3].target, @room[@used - 2].target)
+  @extend(is_bend: corner.position != latest.position, Target { ..latest, time }, return_end)
 }
 
 fn end_stretch(edit room: [Written], at: Size, latest: Target, return_end: Target) {

@@ -42,9 +42,16 @@ test "a new stretch cuts short a return that it joins, even at either end" {
   expect splice(old_mix, draft.points()).map(target => Int(target.time)) == times
 }
 
+test "keeping a level takes back the return, and only needs room the first time" {
+  var draft = one_stretch(5)
+  expect draft.keep_level(200, at(350, 3)) and draft.keep_level(250, at(400, 4))
+  expect splice(old_mix, draft.points())[3..] == [at(150, 1503), at(250, 1503), at(400, 4)]
+}
+
 test "a change that there's no room for does nothing" {
   var draft = one_stretch(4)
   expect not draft.extend(is_bend: true, at(151, 0), at(301, 3))
+  expect not draft.keep_level(200, at(350, 3))
   expect not draft.begin(at(150, 1503), at(350, 77), at(500, 4))
   expect draft.points() == one_stretch(4).points()
 }

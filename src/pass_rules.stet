@@ -61,6 +61,16 @@ spec fn may_begin(after: Automation, mode: Mode, grip: Grip) -> Bool {
   mode != :read and grip.is_held and grip.is_in_control and after.watch is :disturbed
 }
 
+// Whether a stretch is under way, or a hold with no touch and no movement begins during its return.
+spec fn goes_on(before: Automation, grip: Grip) -> Bool {
+  is_resisted = before.is_following()
+    and grip.is_held
+    and not (grip.is_touching or grip.is_in_control)
+    and before.draft.points().last() is some(end)
+    and before.mix.time < end.target.time
+  before.is_writing() or before.is_keeping() or is_resisted
+}
+
 // Nothing is written, and no latch is set, until a hand is surely in control in a pass.
 pub spec fn writes_only_for_hand(
   before: Automation,
@@ -69,13 +79,16 @@ pub spec fn writes_only_for_hand(
   mode: Mode,
   grip: Grip,
 ) -> Bool {
-  before.is_writing()
+  goes_on(before, grip)
     or (is_playing and may_begin(after, mode, grip))
-    or (after.draft.points() == before.draft.points() and not after.is_writing())
+    or (after.draft.points() == before.draft.points()
+      and not after.is_writing()
+      and not after.is_keeping())
 }
 
 // Once a hand is in control, every position is written until its hold ends, or in latch mode until
-// the pass does, unless the room runs out.
+// the pass does, unless the room runs out. A return that's resisted gives way to the level that it
+// began from, until that hold ends or a hand is in control again.
 pub spec fn writes_by_mode(
   before: Automation,
   after: Automation,
@@ -89,7 +102,7 @@ pub spec fn writes_by_mode(
   if not is_playing { return true }
   if before.is_out_of_room() { return after.is_out_of_room() and points == earlier }
 
-  is_due = before.is_writing() or may_begin(after, mode, grip)
+  is_due = goes_on(before, grip) or may_begin(after, mode, grip)
   if not is_due {
     return not after.is_out_of_room()
       and after.taken_at() == (if grip.is_held { join_time(before, grip) } else { after.mix.time })
@@ -97,16 +110,23 @@ pub spec fn writes_by_mode(
   }
 
   if after.is_out_of_room() {
-    needed = if before.is_writing() { 1 } else { 3 }
+    needed = if goes_on(before, grip) { 1 } else { 3 }
     return points == earlier
       and (points.size + needed > after.draft.room.size
         or after.mix.time + after.mix.return_time > last_tick)
   }
 
+  if goes_on(before, grip) and not before.is_writing() and not grip.is_in_control {
+    return after.is_keeping() == grip.is_held
+      and after.is_following() == not grip.is_held
+      and keeps_level(before, after)
+  }
+
   after.is_writing() == (grip.is_held or mode == :latch)
+    and (after.is_writing() or after.is_following())
     and after.taken_at() == after.mix.time
     and ends_with_return(after, grip.position)
-    and if before.is_writing() {
+    and if goes_on(before, grip) {
       extends_stretch(before, after, grip.position)
     } else {
       begins_stretch(before, after, join_time(before, grip))
@@ -127,6 +147,17 @@ spec fn ends_with_return(after: Automation, position: Position) -> Bool {
     and latest.position == position
     and end.time == latest.time + after.mix.return_time
     and end.position == level_at(after.mix.targets, end.time)
+}
+
+// A flat line runs from the last level that was written to the playhead, and the return from there.
+// The slider's position has no part in it.
+spec fn keeps_level(before: Automation, after: Automation) -> Bool {
+  (earlier, points) = (before.draft.points(), after.draft.points())
+  if earlier.size < 3 or not (earlier.size <= points.size <= earlier.size + 1) { return false }
+  level = earlier[earlier.size - 2].target.position
+  points[..points.size - 2] == earlier[..points.size - 2]
+    and points[points.size - 3].target.position == level
+    and ends_with_return(after, level)
 }
 
 // The join is on the mix as this pass had left it, and all that was written before the join stays.

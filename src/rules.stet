@@ -239,6 +239,7 @@ pub spec fn plays_stored_mix(
 }
 
 // Neither the motor's movement nor a jam is ever written, and the motor is off while a hand's is.
+// Resistance can only prolong a level that a hand has written.
 pub spec fn writes_only_hands(
   before: Channel,
   after: Channel,
@@ -246,14 +247,26 @@ pub spec fn writes_only_hands(
   is_playing: Bool,
 ) -> Bool {
   if after.written() == before.written() and not after.is_writing() { return true }
-  is_begun = before.mode != :read
-    and (after.hand.is_touching or after.recorder.is_recording())
-    and after.automation?.watch == :disturbed
+  if after.is_keeping() or (before.is_keeping() and not after.is_writing()) {
+    return is_playing
+      and has_same_level(before, after)
+      and (response.power == 0 or not after.is_keeping())
+  }
+
+  is_shown = after.hand.is_touching or after.recorder.is_recording()
+  may_begin = before.mode != :read and after.automation?.watch == :disturbed
   is_playing
-    and (before.is_writing() or is_begun)
+    and (before.is_writing() or (is_shown and (may_begin or before.is_keeping())))
     and unpowered_ticks(before) >= 64
     and after.hand.coast.is_over
     and (response.power == 0 or not after.is_writing())
+}
+
+spec fn has_same_level(before: Channel, after: Channel) -> Bool {
+  (earlier, points) = (before.written(), after.written())
+  earlier.size >= 3
+    and points.size >= 3
+    and points[points.size - 2].target.position == earlier[earlier.size - 2].target.position
 }
 
 // A slider resting within tolerance stays unpowered, though it may read up to 4 counts outside it.

@@ -2,6 +2,7 @@
 
 import faders { Settings }
 import random
+import /simulation { Mechanics }
 import ./scene {
   full_studio, is_flat, level_at, mixes_of, play_until, runs_straight, scene, targets_of,
 }
@@ -76,9 +77,30 @@ test "a still glove that only resists a fade writes nothing" {
   expect mixes_of(studio).all(mix => mix == scene)
 }
 
-test "the mix stays wherever a glove keeps the slider, and comes back within 4 s of it" (
-  seed: Int,
-) {
+test "a jam during a return keeps the dip for as long as it lasts, in one flat line" {
+  var studio = dipped_studio(1)
+  studio.let_all_go()
+  studio.run(100)
+  studio.desk.sliders[0].mechanics = Mechanics { sticking: 2000.0, sliding: 2000.0 }
+  play_until(edit studio, 11_000)
+  studio.driver.stop()
+
+  mix = mixes_of(studio)[0]
+  expect is_flat(mix, studio.desk.sliders[0].position, 1600, 10_500)
+  expect mix.count(target => 2500 < target.time <= 11_000) == 1
+}
+
+test "resistance that's met after a return has ended writes nothing" {
+  var studio = full_studio(1, flat, :touch, Settings { return_time: 10 })
+  play_until(edit studio, 1000)
+  studio.grab_all(is_gloved: true)
+  studio.pull_all(-2000, 500, :smooth)
+  play_until(edit studio, 4500)
+  studio.driver.stop()
+  expect mixes_of(studio).all(mix => is_flat(mix, 3000.0, 2600, 5000))
+}
+
+test "the mix stays wherever a glove keeps the slider, and comes back 4 s after it" (seed: Int) {
   var rng = random.new(seed)
   (way, return_time) = (if rng.chance(0.5) { 1 } else { -1 }, 300 + rng.below(2000))
 
@@ -98,7 +120,9 @@ test "the mix stays wherever a glove keeps the slider, and comes back within 4 s
   lifted_at = 1500 + rng.below(6000)
   play_until(edit studio, lifted_at)
   studio.let_all_go()
-  back_at = lifted_at + 4000 + return_time
+
+  // Resistance can be noticed just after the glove has gone, and that begins a hold.
+  back_at = lifted_at + 4100 + return_time
   play_until(edit studio, back_at)
   studio.driver.stop()
   for slider, written in mixes_of(studio) {

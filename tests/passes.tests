@@ -68,8 +68,13 @@ fn expect_only_hands_wrote(studio: Studio, slider: Int, before: [Target], sample
       if sample.is_held or is_latched {
         changes_until = time + 1 + studio.driver.settings.return_time
       } else {
-        // The slider followed the mix that the next pass will play.
-        expect level.is_near(F64(sample.followed), 1.0)
+        // The slider followed the mix that the next pass will play, unless that was a return which
+        // a hold then took back.
+        is_taken_back = mode == :touch
+          and time < changes_until
+          and samples[time..].first_items(changes_until - time).any(later => later.is_held)
+          and level == level_at(mix, changes_until - studio.driver.settings.return_time)
+        expect is_taken_back or level.is_near(F64(sample.followed), 1.0)
       }
     }
 
