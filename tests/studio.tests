@@ -112,6 +112,13 @@ pub fn Studio.run(edit self, ticks: Int) {
   for _ in 0..ticks { @tick(@desk.read()) }
 }
 
+// A slow call keeps the driver from ticking, so the motors run on at their last powers.
+pub fn Studio.hold_up(edit self, ticks: Int) {
+  for index, power in @powers {
+    for _ in 0..ticks { @desk.sliders[index].advance(power) }
+  }
+}
+
 pub fn Studio.tick(edit self, readings: [faders.Reading; 16]) {
   for index, response in @driver.tick(readings) {
     edit slider = @desk.sliders[index]
