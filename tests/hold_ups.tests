@@ -1,5 +1,8 @@
 // A stop, a locate, a retime or a load can hold up the ticks, while the sliders move on unseen.
 
+import faders { Settings, Speed, Target }
+import random
+import /simulation { Mechanics }
 import ./scene { full_studio, mixes_of, play_until, targets_of }
 import ./studio { Studio }
 
@@ -60,4 +63,60 @@ test "a still glove is found after a hold-up, and makes no edit" {
   studio.run(300)
   studio.driver.stop()
   expect studio.edits.all(edits => edits.is_empty()) and mixes_of(studio) == mixes
+}
+
+fn draw_mix(edit rng: random.Rng) -> List<Target> {
+  var time = 0, position = rng.below(4096)
+  List.filled_by(12, _ => {
+    reach = [0, 30, 300, 4000][rng.below(4)]
+    position = (position + rng.below(2 * reach + 1) - reach).clamp(0, 4095)
+    time += 1 + rng.below([30, 200, 800][rng.below(3)])
+    Target { time, position }
+  })
+}
+
+test "no hold-up of 20 ms or less is taken for a hand, whatever the sliders are doing" (
+  seed: Int,
+  top_speed: Speed,
+) {
+  var studio = Studio(seed, Settings { top_speed }), rng = random.new(seed)
+  for slider in 0..16 { studio.driver.load_mix(slider, draw_mix(edit rng)) }
+  for _ in 0..12 {
+    run_with_no_hold(edit studio, 1 + rng.below([10, 300][rng.below(2)]))
+    call = Call.all[rng.below(4)]
+    match call {
+      _ if studio.driver.is_playing and call != :locate => studio.driver.stop()
+      :locate | :stop => studio.driver.locate(rng.below(2000))
+      :retime => studio.driver.retime(24, 25)
+      :load => studio.driver.load_mix(rng.below(16), draw_mix(edit rng))
+    }
+
+    studio.hold_up(rng.below(21))
+    if rng.chance(0.5) { studio.driver.play() }
+  }
+
+  run_with_no_hold(edit studio, 200)
+}
+
+test "a slider that coasts through a hold-up makes no edit, even a worn one" (seed: Int) {
+  var studio = full_studio(seed, targets_of([(0, 0)]), :latch, Settings { top_speed: 16 })
+  var rng = random.new(seed)
+  for edit slider in studio.desk.sliders {
+    sliding = 30.0 + 40.0 * rng.float()
+    slider.mechanics = Mechanics {
+      sticking: 1.4 * sliding,
+      sliding,
+      inertia: 350.0 + 250.0 * rng.float(),
+      drag: 12.0 * rng.float(),
+    }
+  }
+
+  for slider in 0..16 { studio.driver.load_mix(slider, targets_of([(0, 4095)])) }
+  studio.run(150)
+  for slider in 0..16 { studio.driver.unload_mix(slider) }
+  studio.run(rng.below(100))
+  studio.driver.locate(0)
+  studio.hold_up(rng.below(21))
+  studio.run(300)
+  expect studio.edits.all(edits => edits.is_empty())
 }
