@@ -16,6 +16,7 @@
 10. A retime only moves a mix in time. It makes up no level.
 11. A refused retime changes nothing, on any slider.
 12. An untouched slider that has stood still for 2 s never starts a gesture, playing or stopped.
+13. Ticks that a stop, locate, retime or load holds up for as much as 20 ms aren't taken for a hand.
 
 ## Other rules
 - The hardware has a 1 ms tick, a 12-bit position over 100 mm with up to 4 counts of noise, and a motor that takes a signed power in thousandths. Other sliders would need the constants in src/glide.stet, src/friction.stet, src/coast.stet and src/hand.stet checked.
@@ -42,5 +43,5 @@
 - Loading, unloading, undoing, changing a mode and retiming, even with equal rates, are refused while playing, and so is an empty mix at any time. Playing while playing, or stopping while stopped, does nothing.
 - A slider keeps its mode when its mix is loaded or unloaded. During a pass, a mix reads back as it was before the pass.
 - A retime multiplies the playhead and each stored target's time by the old rate over the new, to the nearest millisecond, with a half rounding up. It's refused if any of those would go past the end of time. A mix that's only kept for undo doesn't count.
-- A stop or a retime may hold up some ticks, and motors keep their last power meanwhile.
+- The driver can't tell how long a stop, locate, retime or load took. So in the next three ticks, it takes any jump onward for time that passed, and doesn't look for a gloved hand in the 10 ticks after one. A jump during the wait after the motor can add 32 ms to that.
 - Time ends after nearly 9,000 years. The playhead stays there, and a slider whose return would end later has run out of room.

@@ -52,11 +52,17 @@ pub Refusal is Shown {
   }
 }
 
+// A slow call holds up the ticks, while the sliders move on. The driver can't tell for how long,
+// and the jump takes up to this many ticks to come through the position filter.
+const max_jump_delay = 3
+type JumpDelay = Int where 0 <= it <= max_jump_delay
+
 pub type Driver {
   pub readonly settings: Settings,
   pub readonly now: Tick = 0,       // How many ticks there have been.
   pub readonly playhead: Tick = 0,  // The time in the scene, which stored mixes go by.
   pub readonly is_playing: Bool = false,
+  jump_ticks_left: JumpDelay = 0,
   channels: [Channel; slider_count],
 }
   claim every method { @now >= old @now and @settings == old @settings }
@@ -102,6 +108,7 @@ pub spec fn Driver.targets(self, slider: SliderIndex) -> [Target] {
 
 spec fn Driver.differs_only_in_mix(self, before: Driver, slider: SliderIndex) -> Bool {
   (@now, @playhead, @is_playing) == (before.now, before.playhead, before.is_playing)
+    and @jump_ticks_left == before.jump_ticks_left
     and @channels[slider].differs_only_in_mix(before.channels[slider])
     and every other in 0..slider_count {
       other == slider or identical(@channels[other], before.channels[other])
@@ -120,6 +127,7 @@ pub fn Driver.load_mix(edit self, slider: SliderIndex, targets: [Target])
   if targets.is_empty() { fail Refusal.empty_mix }
   check_order(targets)
   @channels[slider].automation = Automation(targets, @playhead, @settings)
+  @jump_ticks_left = max_jump_delay
   @forfeit_undo()
 }
 
@@ -186,6 +194,7 @@ pub fn Driver.stop(edit self) {
 
   has_written = @has_written()
   @is_playing = false
+  @jump_ticks_left = max_jump_delay
   for slider in 0..slider_count {
     // The prover can find these, but each program that imports this would have to wait for it.
     invariant every other in slider..slider_count {
@@ -262,6 +271,7 @@ pub fn Driver.retime(edit self, old_rate: FrameRate, new_rate: FrameRate) fails 
   if not @channels.all(channel => channel.can_retime(change)) { fail :past_end_of_time }
 
   @playhead = playhead
+  @jump_ticks_left = max_jump_delay
   for slider in 0..slider_count {
     // As in `stop`, these spare each program that imports this a long search.
     invariant every other in slider..slider_count {
@@ -331,10 +341,20 @@ pub fn Driver.tick(edit self, readings: [Reading; slider_count]) -> [Response; s
   spec is_moving = old @is_playing and old @playhead < last_tick
   claim @is_playing == old @is_playing and @playhead == old @playhead + Int(is_moving)
   claim every slider in 0..slider_count { @has_same_mixes(old self, slider) }
+  claim @jump_ticks_left == max(old @jump_ticks_left - 1, 0)
   claim every slider in 0..slider_count {
     spec before = (old @channels)[slider]
     spec after = @channels[slider]
-    keeps_rules(before, after, @now, is_moving, readings[slider], @settings, result[slider])
+    keeps_rules(
+      before,
+      after,
+      @now,
+      is_moving,
+      old @jump_ticks_left > 0,
+      readings[slider],
+      @settings,
+      result[slider],
+    )
   }
 
   claim every slider in 0..slider_count {
@@ -357,10 +377,13 @@ pub fn Driver.tick(edit self, readings: [Reading; slider_count]) -> [Response; s
   @now = Tick.of(@now + 1) else clock_ran_out()
   is_advancing = @is_playing and @playhead < last_tick
   if is_advancing { @playhead += 1 }
+  may_jump = @jump_ticks_left > 0
+  if may_jump { @jump_ticks_left -= 1 }
 
   var responses = [Response {}; slider_count]
   for slider in 0..slider_count {
-    responses[slider] = @channels[slider].tick(@now, is_advancing, readings[slider], @settings)
+    responses[slider] =
+      @channels[slider].tick(@now, is_advancing, may_jump, readings[slider], @settings)
   }
 
   responses
@@ -389,6 +412,8 @@ pub fn Driver.learned_friction(self, slider: SliderIndex) -> Friction? {
 
 // The rest are for the proofs in proved.stet.
 internal spec fn Driver.channel(self, slider: SliderIndex) -> Channel { @channels[slider] }
+
+internal spec fn Driver.jump_delay(self) -> JumpDelay { @jump_ticks_left }
 
 internal fn Driver.is_touched(self, slider: SliderIndex) -> Bool {
   @channels[slider].hand.is_touching

@@ -50,9 +50,17 @@ pub fn arrived_slider_rests(
   proved require stands_still(driver, slider, target, 1032)
   claim result
 
+  // The count can only begin once any jump from ticks that were held up has come through.
+  for at, readings in session[..3] {
+    invariant driver.now == old driver.now + at and driver.jump_delay() <= 3 - at
+    invariant has_same_mix(driver, old driver, slider)
+
+    _ = driver.tick(readings)
+  }
+
   var power = 0
-  for at, readings in session {
-    invariant driver.now == old driver.now + at
+  for at, readings in session[3..] {
+    invariant driver.now == old driver.now + 3 + at and driver.jump_delay() == 0
     invariant has_same_mix(driver, old driver, slider)
     invariant if driver.channel(slider).servo.is_resting() {
       power == 0
@@ -66,6 +74,7 @@ pub fn arrived_slider_rests(
     if not is_near(driver, slider, target, driver.settings.tolerance) { return true }
 
     spec after = driver.channel(slider)
+    prove stands_still(driver, slider, target, 32)
     prove after.target == target and after.target_ahead == target
     prove nears_rest(before.servo, after.servo, after.position else 0)
     prove if before.servo.is_resting() { after.servo.is_resting() }
@@ -131,9 +140,9 @@ pub fn moved_slider_makes_edit(
   for at, readings in session {
     invariant is_seen_to_stop(driver.channel(slider), place, at)
 
-    spec before = driver.channel(slider)
+    spec (before, may_jump) = (driver.channel(slider), driver.jump_delay() > 0)
     response = driver.tick(readings)[slider]
-    proof sees_stop(before, driver.channel(slider), response, place, at)
+    proof sees_stop(before, driver.channel(slider), response, may_jump, place, at)
     if response.power != 0 or not is_near(driver, slider, place, 4) { return true }
   }
 
@@ -142,7 +151,7 @@ pub fn moved_slider_makes_edit(
     invariant 1 < ticks_left <= 900 and is_left_at(driver.channel(slider), place, ticks_left)
 
     was_held = driver.is_held(slider)
-    spec before = driver.channel(slider)
+    spec (before, may_jump) = (driver.channel(slider), driver.jump_delay() > 0)
     response = driver.tick(readings)[slider]
     spec after = driver.channel(slider)
     proof keeps_watching(
@@ -151,6 +160,7 @@ pub fn moved_slider_makes_edit(
       readings[slider],
       driver.settings,
       response,
+      may_jump,
       place,
       ticks_left,
     )

@@ -13,7 +13,7 @@ import ./servo { Servo }
 import ./settings { Settings }
 import ./stretches { is_spliced }
 import ./track { Goal, Target, Track }
-import ./units { Position, Power, Reading, Tick, last_tick }
+import ./units { Position, Power, Reading, Tick, jitter, last_tick }
 
 // What comes of one tick, for one slider.
 pub data Response {
@@ -190,6 +190,7 @@ pub fn Channel.tick(
   edit self,
   now: Tick,
   is_playing: Bool,
+  may_jump: Bool,  // Whether ticks may have been held up just before this position.
   reading: Reading,
   settings: Settings,
 ) -> Response {
@@ -205,13 +206,13 @@ pub fn Channel.tick(
   claim rules.gives_back(old self, self, reading, settings)
   claim rules.records_every_hand(old self, self, result)
   claim rules.records_only_hands(old self, self, result)
-  claim rules.watches_coast(old self, self)
+  claim rules.watches_coast(old self, self, may_jump)
   claim rules.retraces_hand(old self, self, result, now)
   claim rules.plays_stored_mix(old self, self, is_playing, reading)
   claim rules.writes_only_hands(old self, self, result, is_playing)
   claim rules.stays_at_rest(old self, self, result, settings.tolerance)
   claim rules.sets_off(old self, self, result, settings.tolerance)
-  claim rules.winds_down(old self, self)
+  claim rules.winds_down(old self, self, may_jump)
   claim rules.is_gentle(old @servo, @servo)
   claim if result.hand_edit is some(made) { made.time == now - 1 }
 
@@ -222,7 +223,8 @@ pub fn Channel.tick(
   is_recording = @recorder.is_recording()
   @hand.sense_touch(reading.capacitance, @position else reading.position, is_recording, settings)
   moved_from = if @position is some(position) {
-    @hand.sense_movement(position, @servo.power)
+    has_jumped = may_jump and previous is some(from) and (position - from).abs() > jitter
+    @hand.sense_movement(position, @servo.power, has_jumped)
   } else {
     none
   }
@@ -251,7 +253,7 @@ pub fn Channel.tick(
     before = Point { time: now - 1, position: from }
     Response { hand_edit: @record(before, Point { time: now, position }) }
   } else {
-    @drive(goal, position, settings)
+    @drive(goal, position, may_jump, settings)
     Response { power: @servo.power }
   }
 }
@@ -273,14 +275,14 @@ fn Channel.record(edit self, before: Point, point: Point) -> HandEdit? {
   if @hand.has_slider() { @recorder.record(before, point) } else { @recorder.finish(before) }
 }
 
-fn Channel.drive(edit self, goal: Goal?, position: Position, settings: Settings) {
+fn Channel.drive(edit self, goal: Goal?, position: Position, may_jump: Bool, settings: Settings) {
   proved require not @recorder.is_recording() and @position == position
   claim if (old @hand).has_slider() or ((old @servo).is_idle() and goal?.now == position) {
     @servo.is_idle() and identical(@hand, old @hand)
   }
 
   if goal is some(wanted) and not @hand.has_slider() {
-    if @servo.follow(wanted, position, settings) is some(resistance) {
+    if @servo.follow(wanted, position, settings, may_jump) is some(resistance) {
       @hand.yield_to_resistance(resistance.earlier)
     }
   } else {

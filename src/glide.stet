@@ -5,7 +5,7 @@
 part proofs/glide
 
 import ./track { Goal, lead_ticks }
-import ./units { Position, Power, Speed, max_power, max_power_rise }
+import ./units { Position, Power, Speed, jitter, max_power, max_power_rise }
 
 // The nominal slider: the force for each unit of acceleration, and of speed.
 const inertia = 280.0
@@ -37,6 +37,10 @@ const load_correction = inertia * (1.0 - pole) * (1.0 - pole) * (1.0 - pole)
 // The observer starts from a guess at the speed, so its load means nothing for this long.
 const warmup_ticks = 24
 
+// After ticks have been held up, the observer takes this long to find the slider's speed again.
+const recovery_ticks = 10
+type RecoveryTicks = Int where 0 <= it <= recovery_ticks
+
 // Sliding friction is the load's average over about this many ticks.
 const learning_ticks = 28.0
 
@@ -66,6 +70,7 @@ pub type Glide {
   load: F64,  // The observed force of all that holds the slider back.
   feedback: F64 = 0.0,
   warmup_left: Size = warmup_ticks,
+  recovery_left: RecoveryTicks = 0,
   pub readonly sliding_friction: F64,
 }
 
@@ -84,27 +89,67 @@ pub fn Glide.new(
 
 fn Glide.along(self, value: Int) -> F64 { F64(value) * @direction.sign }
 
-// Takes in where the slider is after a tick at this power.
-pub fn Glide.observe(edit self, position: Position, power: Power) {
-  // A surprise that left the plan any further from the slider would have shown in the load.
-  claim if (old self).is_bounded() and not @is_resisted(1000.0) {
-    @is_on_track() and every place: Position {
-      if (place - position).abs() <= 12 { @distance_to(place) <= 320.0 }
-    }
+// The slider may have sped up or slowed down while ticks were held up.
+pub fn Glide.doubt_speed(edit self) { @recovery_left = recovery_ticks }
+
+// Takes in where the slider is after a tick at this power, or perhaps after many if it may jump.
+pub fn Glide.observe(edit self, position: Position, power: Power, may_jump: Bool = false) {
+  claim if (old self).is_bounded() { @is_resisted_or_near(position) }
+  claim every place: Position {
+    may_jump or identical(@ticks_left(place), (old self).ticks_left(place))
   }
 
-  claim every place: Position { identical(@ticks_left(place), (old self).ticks_left(place)) }
+  if may_jump and @along(position) - @observed.position - @observed.speed > F64(jitter) {
+    @observed.position = @along(position)
+    @doubt_speed()
+    @plan_from(position)
+  } else if @recovery_left > 0 {
+    @observe_speed(position, power)
+  } else {
+    @observe_load(position, power)
+  }
+}
 
+fn Glide.plan_from(edit self, position: Position) {
+  @planned = Motion { position: @along(position), speed: @observed.speed.clamp(0.0, 16.0) }
+}
+
+// Returns the surprise, which is how far the slider is ahead of where it was expected.
+fn Glide.observe_motion(edit self, position: Position, power: Power) -> F64 {
   @observed.advance((@along(power) - drag * @observed.speed - @load) * (1.0 / inertia))
   surprise = @along(position) - @observed.position
   @observed.position += position_correction * surprise
   @observed.speed += speed_correction * surprise
+  surprise
+}
+
+// While the speed is in doubt, a surprise says nothing about the load, and the plan can't be kept.
+fn Glide.observe_speed(edit self, position: Position, power: Power) {
+  claim if (old self).is_bounded() { @is_resisted_or_near(position) }
+
+  _ = @observe_motion(position, power)
+  @plan_from(position)
+}
+
+fn Glide.observe_load(edit self, position: Position, power: Power) {
+  // A surprise that left the plan any further from the slider would have shown in the load.
+  claim if (old self).is_bounded() { @is_resisted_or_near(position) }
+
+  surprise = @observe_motion(position, power)
   @load -= load_correction * surprise
+  prove if (old self).is_bounded() and min_load <= @load <= 1000.0 {
+    surprise.abs() <= 491.5
+      and (@along(position) - @observed.position).abs() <= 251.8
+      and @observed.speed.abs() <= 2000.0
+  }
 
   if @warmup_left > 0 {
     @warmup_left -= 1
   } else {
     @sliding_friction += (@load - @sliding_friction) * (1.0 / learning_ticks)
+    prove if (old self).is_bounded() and min_load <= @load <= 1000.0 {
+      -100.0 <= @sliding_friction <= 1001.0
+    }
   }
 }
 
@@ -112,6 +157,7 @@ pub fn Glide.observe(edit self, position: Position, power: Power) {
 pub fn Glide.steer(edit self, goal: Goal, top_speed: Speed, power: Power) -> F64 {
   spec is_on_track = (old self).is_on_track()
   claim if is_on_track { @is_bounded() }
+  claim @recovery_left == max(old @recovery_left - 1, 0)
   claim if is_on_track and goal.now == goal.ahead { @reach() >= (old self).reach() + 0.999 }
   claim every place: Position {
     if is_on_track and goal.now == goal.ahead and (old self).distance_to(place) <= 320.0 {
@@ -134,6 +180,7 @@ pub fn Glide.steer(edit self, goal: Goal, top_speed: Speed, power: Power) -> F64
 
   @feedback += (correction - @feedback) / feedback_ticks
   @planned.advance(acceleration)
+  if @recovery_left > 0 { @recovery_left -= 1 }
   (feedforward + @feedback) * @direction.sign
 }
 

@@ -88,10 +88,15 @@ pub fn Hand.sense_touch(
 
 // Takes in where the slider is after a tick at this power. If a hand has moved it, this returns
 // where from.
-pub fn Hand.sense_movement(edit self, position: Position, power: Power) -> Position? {
+pub fn Hand.sense_movement(
+  edit self,
+  position: Position,
+  power: Power,
+  has_jumped: Bool,
+) -> Position? {
   if power != 0 { @coast = Coast(power) }
   if not @coast.is_over {
-    @coast.observe(position, @is_touching)
+    @coast.observe(position, @is_touching, has_jumped)
     @anchor = Anchor(position)
   }
 

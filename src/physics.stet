@@ -98,11 +98,12 @@ pub proof fn sees_stop(
   before: Channel,
   after: Channel,
   response: Response,
+  may_jump: Bool,
   place: Position,
   ticks: Size,
 ) {
   require is_seen_to_stop(before, place, ticks)
-  require obeys_touch(after, response, false), watches_coast(before, after)
+  require obeys_touch(after, response, false), watches_coast(before, after, may_jump)
   require records_every_hand(before, after, response)
   claim if after.servo.power == 0 and is_there(after.position, place) {
     is_seen_to_stop(after, place, ticks + 1)
@@ -128,11 +129,12 @@ pub proof fn keeps_watching(
   reading: Reading,
   settings: Settings,
   response: Response,
+  may_jump: Bool,
   place: Position,
   ticks: Int,
 ) {
   require is_left_at(before, place, ticks), 1 < ticks <= 900, after.position is not none
-  require obeys_touch(after, response, false), watches_coast(before, after)
+  require obeys_touch(after, response, false), watches_coast(before, after, may_jump)
   require records_every_hand(before, after, response), gives_back(before, after, reading, settings)
 
   spec is_let_go = before.hand.has_slider() and not after.hand.has_slider()

@@ -16,6 +16,7 @@ pub spec fn keeps_rules(
   after: Channel,
   now: Tick,
   is_playing: Bool,
+  may_jump: Bool,
   reading: Reading,
   settings: Settings,
   response: Response,
@@ -26,13 +27,13 @@ pub spec fn keeps_rules(
     and gives_back(before, after, reading, settings)
     and records_every_hand(before, after, response)
     and records_only_hands(before, after, response)
-    and watches_coast(before, after)
+    and watches_coast(before, after, may_jump)
     and retraces_hand(before, after, response, now)
     and plays_stored_mix(before, after, is_playing, reading)
     and writes_only_hands(before, after, response, is_playing)
     and stays_at_rest(before, after, response, settings.tolerance)
     and sets_off(before, after, response, settings.tolerance)
-    and winds_down(before, after)
+    and winds_down(before, after, may_jump)
     and is_gentle(before.servo, after.servo)
 }
 
@@ -147,8 +148,9 @@ spec fn unpowered_ticks(channel: Channel) -> Int {
 }
 
 // From its last power, a slider's position is marked every 32 ticks. It may be coasting for as long
-// as each span takes it more than 8 counts onward, and more than 16 fewer than the span before.
-pub spec fn watches_coast(before: Channel, after: Channel) -> Bool {
+// as each span takes it more than 8 counts onward, and more than 16 fewer than the span before. In
+// a span where ticks were held up, as a jump of over 8 counts shows, it's enough that it moved.
+pub spec fn watches_coast(before: Channel, after: Channel, may_jump: Bool) -> Bool {
   from = if before.servo.power != 0 { Coast(before.servo.power) } else { before.hand.coast }
   to = after.hand.coast
   position = after.position else return to == from
@@ -157,8 +159,11 @@ pub spec fn watches_coast(before: Channel, after: Channel) -> Bool {
   }
 
   if from.is_over { return to == from }
+  has_jumped = may_jump and before.position is some(previous) and (position - previous).abs() > 8
+  is_stretched = from.is_stretched or has_jumped
   if from.ticks_to_skip > 0 {
     return not to.is_over
+      and to.is_stretched == is_stretched
       and (to.older, to.newer) == (from.older, from.newer)
       and (to.last_power, to.rebound_spans) == (from.last_power, from.rebound_spans)
       and to.ticks_to_skip == from.ticks_to_skip - 1
@@ -167,12 +172,14 @@ pub spec fn watches_coast(before: Channel, after: Channel) -> Bool {
   is_over = from.older is some(older)
     and from.newer is some(newer)
     and not (8 < position - newer < newer - older - 16 or 8 < newer - position < older - newer - 16)
+    and not (is_stretched and (position - newer).abs() > 8)
     and not awaits_rebound(from, older, newer, position, after.hand.is_touching)
   is_judged = from.older is not none and from.newer is not none
   to.is_over == is_over
     and to.older == from.newer
     and to.newer == position
     and to.ticks_to_skip == 31
+    and not to.is_stretched
     and to.last_power == from.last_power
     and to.rebound_spans == max(from.rebound_spans - Int(is_judged), 0)
 }
@@ -314,11 +321,14 @@ pub spec fn is_gentle(from: Servo, to: Servo) -> Bool {
     and to.landing_left() >= least_wait
 }
 
-// While the mix stands still, a move that has stopped getting anywhere comes a tick nearer its end.
-// So does the landing of a slider that stands still. proved.stet adds these ticks up.
-pub spec fn winds_down(before: Channel, after: Channel) -> Bool {
+// While the mix stands still, a move that has stopped getting anywhere comes a tick nearer its end,
+// unless ticks may just have been held up. So does the landing of a slider that stands still.
+// proved.stet adds these ticks up.
+pub spec fn winds_down(before: Channel, after: Channel, may_jump: Bool) -> Bool {
   position = after.position else return true
-  (after.target != after.target_ahead or nears_rest(before.servo, after.servo, position))
+  (may_jump
+      or after.target != after.target_ahead
+      or nears_rest(before.servo, after.servo, position))
     and lands(before.servo, after.servo, position)
 }
 

@@ -87,26 +87,32 @@ fn Phase.cut_short(edit self, position: Position) {
 pub data Resistance { earlier: Setbacks }
 
 // Sets the power for the next tick. If the move meets resistance, that's 0.
-pub fn Servo.follow(edit self, goal: Goal, position: Position, settings: Settings) -> Resistance? {
+pub fn Servo.follow(
+  edit self,
+  goal: Goal,
+  position: Position,
+  settings: Settings,
+  may_jump: Bool = false,
+) -> Resistance? {
   spec way = way_to_move(position, goal, settings.tolerance)
   claim is_gentle(old self, self)
   claim lands(old self, self, position)
   claim if (old self).is_idle() and goal.now == position { @is_idle() and result is none }
-  claim if goal.now == goal.ahead { nears_rest(old self, self, position) }
+  claim if goal.now == goal.ahead and not may_jump { nears_rest(old self, self, position) }
   claim if (old self).is_resting() and @landing_left() == 0 and result is none {
     (@power > 0) == (way == :up)
       and (@power < 0) == (way == :down)
       and @is_resting() == (way is none)
   }
 
-  if edit @phase is :gliding(move) { move.glide.observe(position, @power) }
+  if edit @phase is :gliding(move) { move.glide.observe(position, @power, may_jump) }
   if @phase.is_resisted(position, @friction) {
     @power = 0
     @phase.cut_short(position)
     return @count_setback()
   }
 
-  @update_phase(goal, position, settings.tolerance)
+  @update_phase(goal, position, settings.tolerance, may_jump)
   @power = match edit @phase {
     :resting(_) => 0
     :pushing(push) => press(edit push, @power)
@@ -130,7 +136,13 @@ fn Servo.count_setback(edit self) -> Resistance {
   Resistance { earlier: replace(edit @setbacks, min(@setbacks + 1, max_setbacks)) }
 }
 
-fn Servo.update_phase(edit self, goal: Goal, position: Position, tolerance: Tolerance) {
+fn Servo.update_phase(
+  edit self,
+  goal: Goal,
+  position: Position,
+  tolerance: Tolerance,
+  may_jump: Bool,
+) {
   claim lands(old self, self, position)
   claim match (old @phase, @phase) {
     (:resting(_), :resting(_)) =>
@@ -138,7 +150,8 @@ fn Servo.update_phase(edit self, goal: Goal, position: Position, tolerance: Tole
     (:resting(_), :pushing(push)) => (old self).landing_left() <= 1
       and push.effort <= 650.0
       and way_to_move(position, goal, tolerance) == push.direction
-    (:pushing(_), :gliding(move)) => move.glide.is_on_track()
+    (:pushing(_), :gliding(move)) =>
+      move.glide.is_on_track() and (may_jump or not move.glide.is_recovering())
     (_, :resting(_)) => @landing_left() == landing_ticks
     else => identical(self, old self)
   }
@@ -154,7 +167,8 @@ fn Servo.update_phase(edit self, goal: Goal, position: Position, tolerance: Tole
       }
     }
     :pushing(push) => if push.breakaway(position, @friction) is some(found) {
-      glide = Glide(position, push.direction, notice_speed, found.sliding)
+      var glide = Glide(position, push.direction, notice_speed, found.sliding)
+      if may_jump { glide.doubt_speed() }
       @phase = :gliding(Move { glide, sticking: found.sticking })
     } else if not push.is_needed(goal, tolerance) {
       @rest(position)

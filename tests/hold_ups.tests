@@ -46,6 +46,14 @@ test "sliders finish their fade after a call that holds up the ticks" {
   expect every slider in 0..16 { studio.distance(slider, 3500) <= 12.0 }
 }
 
+test "a glide goes on through a hold-up, close to the mix and with no new start" {
+  var studio = held_up_studio(each(0..4), :locate, each(0, 5, 11, 20))
+  starts = studio.starts
+  studio.run(150)
+  expect studio.starts == starts
+  expect every slider in 0..16 { studio.distance(slider, 2937) <= 82.0 }
+}
+
 test "a bare finger gets no power in the first tick after a hold-up" {
   var studio = held_up_studio(1, each(Call.all), each(0, 20))
   studio.grab_all(is_gloved: false)
@@ -63,6 +71,17 @@ test "a still glove is found after a hold-up, and makes no edit" {
   studio.run(300)
   studio.driver.stop()
   expect studio.edits.all(edits => edits.is_empty()) and mixes_of(studio) == mixes
+}
+
+test "locating in every tick doesn't hide a still glove" {
+  var studio = held_up_studio(each(0..4), :retime, each(0, 20))
+  studio.grab_all(is_gloved: true)
+  for _ in 0..100 {
+    studio.driver.locate(3000)
+    studio.run(1)
+  }
+
+  expect every slider in 0..16 { studio.driver.is_held(slider) }
 }
 
 fn draw_mix(edit rng: random.Rng) -> List<Target> {
