@@ -1,0 +1,50 @@
+// Which pulls of a moving slider are lost in the wait after the motor.
+
+import /simulation { Desk }
+import ./scene { full_studio, play_until, targets_of }
+import ./studio { Curve, Studio }
+
+data Pull { distance: Int, ticks: Int, curve: Curve, is_gloved: Bool, stay: Int = 0 }
+
+// On how many of the sixteen sliders this pull makes no gesture.
+fn lost_count(take studio: Studio, pull: Pull) -> Int {
+  studio.grab_all(pull.is_gloved)
+  studio.pull_all(pull.distance, pull.ticks, pull.curve)
+  studio.run(pull.stay)
+  studio.edits.count(edits => edits.is_empty())
+}
+
+// Every slider has been learned, and is 300 to 700 ms into a fade from 1000 to 4000.
+fn fading_studio(seed: Int, ticks: Int) -> Studio {
+  var studio = Studio { ..Studio(seed), desk: Desk(seed, 500) }
+  studio.send_all(1000)
+  studio.run(900)
+  studio.send_all(4000, after: ticks)
+  studio.run(300 + seed.floor_mod(400))
+  studio
+}
+
+test "a long pull that slows as it goes is kept" {
+  (distance, ticks, is_gloved) = each((2500, 450, true), (2000, 150, false), (2500, 600, true))
+  var studio = full_studio(1, targets_of([(0, 2000), (3000, 4000)]), :touch)
+  play_until(edit studio, 1000)
+  pull = Pull { distance: -distance, ticks, curve: :slowing, is_gloved, stay: 200 }
+  expect lost_count(studio, pull) == 0
+}
+
+test "no more quick gloved pulls of 18 mm are lost than README.md says" {
+  set_time_limit(120s)
+  var lost = [0, 0, 0]
+  for seed in 1..=200 {
+    studio = fading_studio(2 * seed, 10_000)
+    for at, ticks in [200, 250, 300] {
+      pull = Pull { distance: -737, ticks, curve: :smooth, is_gloved: true, stay: 300 }
+      lost[at] += lost_count(studio, pull)
+    }
+  }
+
+  pulls = 200 * 16
+  expect lost[0] <= pulls / 2
+  expect lost[1] <= pulls / 500
+  expect lost[2] == 0
+}
