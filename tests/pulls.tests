@@ -1,5 +1,6 @@
 // Which pulls of a moving slider are lost in the wait after the motor.
 
+import random
 import /simulation { Desk }
 import ./scene { full_studio, play_until, targets_of }
 import ./studio { Curve, Studio }
@@ -47,4 +48,35 @@ test "no more quick gloved pulls of 18 mm are lost than README.md says" {
   expect lost[0] <= pulls / 2
   expect lost[1] <= pulls / 500
   expect lost[2] == 0
+}
+
+// A pull that takes at least this long is kept.
+fn safe_ticks(_curve: Curve, is_gloved: Bool) -> Int {
+  if is_gloved { 400 } else { 61 }
+}
+
+// Every slider has been learned, and is on its way up at 3000 counts in this many ticks. It's as
+// near this position as there's room for.
+fn studio_near(seed: Int, position: Int, fade_ticks: Int) -> Studio {
+  var studio = Studio.learned(seed)
+  from = min(position, 4095 - 3000 * 500 / fade_ticks)
+  studio.send_all(from)
+  studio.run(600)
+  studio.send_all(4095, after: (4095 - from) * fade_ticks / 3000)
+  studio.run(300 + seed.floor_mod(200))
+  studio
+}
+
+test "a pull of 5 mm or more is kept if it takes as long as README.md says" (seed: Int) {
+  var rng = random.new(seed)
+  (curve, is_gloved) = (each(Curve.all), each(false, true))
+  distance = [205, 205 + rng.below(3800), 4000][rng.below(3)]
+  fade_ticks = 1000 + rng.below([5000, 29_000][rng.below(2)])
+  ticks = safe_ticks(curve, is_gloved) + rng.below([1, 500][rng.below(2)])
+
+  // A bare finger may go with the fade, too.
+  is_upward = not is_gloved and rng.chance(0.5)
+  studio = studio_near(seed, if is_upward { 0 } else { distance }, fade_ticks)
+  pull = Pull { distance: if is_upward { distance } else { -distance }, ticks, curve, is_gloved }
+  expect lost_count(studio, pull) == 0
 }

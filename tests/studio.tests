@@ -20,7 +20,7 @@ pub data Studio {
 
 // How a hand's speed changes in a pull. A smooth one has the least jerk, which is how a hand
 // reaches.
-pub type Curve = steady | smooth | slowing
+pub type Curve = steady | smooth | slowing | trailing_off
 
 // How much of its distance a pull has covered, after this share of its time.
 fn Curve.share(self, time: F64) -> F64 {
@@ -28,6 +28,7 @@ fn Curve.share(self, time: F64) -> F64 {
     :steady => time
     :smooth => time.powi(3) * (10.0 - 15.0 * time + 6.0 * time * time)
     :slowing => 1.0 - (1.0 - time).powi(2)
+    :trailing_off => 1.0 - (1.0 - time).powi(3)
   }
 }
 
