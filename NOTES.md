@@ -23,7 +23,7 @@
 - Quiet means the budgets in tests/quiet.tests. A slow fade can start a motor six or seven times a second.
 - Rule 3 doesn't cover a slider that sticks in the middle of a move. In a slow fade, one can stand powered within tolerance for about 115 ms.
 - Rule 2 comes before rule 6. Nothing is recorded for 64 ms after the motor stops or the driver starts, so a nudge that's over within that time makes no edit. The wait goes on, 32 ms at a time, while the slider is still slowing down, even if it's a hand that's slowing it, and once more if it ran on a millimeter before it stopped or turned. With no touch, it lasts at least 96 ms if the slider ran on over 8 counts and stopped, or is going back against the motor's last push.
-- So a quick grab of a moving slider is lost: a bare pull that's over in 60 ms, and perhaps a gloved one of under 400 ms. A slower one loses its beginning.
+- So a pull of a moving slider may be lost if it's shorter than 5 mm, or takes under 150 ms bare or 400 ms gloved. If it slows as it goes, that's 300 and 750 ms, and if it trails off, 600 and 1,100 ms. README.md has those shapes. A slower pull loses its beginning, and a glove that goes with a fade may never be noticed.
 - Rule 2 has a limit. A still gloved finger under a twenty-fourth of the usual stiffness often makes an edit as it springs back. Up to a tenth of the usual, any finger can, up to once in 2,000 times. In touch or latch mode, that gesture is written like any other.
 - A movement of 8 counts or fewer may be noise, and doesn't start a gesture. But noise can carry a smaller nudge over that, for up to 2 s afterward. When a hold ends, the count starts afresh.
 - A slider wakes when it reads more than 4 counts outside its tolerance, so it may rest up to 8 outside it. It doesn't wake if the mix will reach it within 32 ms.

@@ -117,8 +117,6 @@ test "a gloved hand that pulls a steadily gliding slider 2 cm in 200 ms can make
   expect studio.edits[0].first()?.kind == :start
 }
 
-// Against the slower fades, where the motor keeps starting, half this time loses up to half the
-// pulls.
 test "a smooth gloved pull of 18 mm in 400 ms makes an edit, against any fade" (seed: Int) {
   var studio = Studio.learned(seed)
   studio.send_all(1000)

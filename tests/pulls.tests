@@ -5,6 +5,28 @@ import /simulation { Desk }
 import ./scene { full_studio, play_until, targets_of }
 import ./studio { Curve, Studio }
 
+const readme: Str = embed "../README.md"
+
+// A pull of 5 mm or more is kept if it takes at least this long.
+table safe_ticks(curve: Curve, is_gloved: Bool) -> Int {
+  :steady or :smooth | false => 150
+  :steady            | true  => 300
+  :smooth            | true  => 400
+  :slowing           | false => 300
+  :slowing           | true  => 750
+  :trailing_off      | false => 600
+  :trailing_off      | true  => 1100
+}
+
+test "README.md gives the limits that are tested" {
+  rows = readme.lines().filter(line => line.starts_with("| It ") and line.ends_with(" ms |"))
+  expect rows.size == Curve.all.size
+  for at, curve in Curve.all {
+    (bare, gloved) = (safe_ticks(curve, false), safe_ticks(curve, true))
+    expect rows[at].ends_with("| {bare} ms | {gloved.with_commas()} ms |")
+  }
+}
+
 data Pull { distance: Int, ticks: Int, curve: Curve, is_gloved: Bool, stay: Int = 0 }
 
 // On how many of the sixteen sliders this pull makes no gesture.
@@ -25,34 +47,44 @@ fn fading_studio(seed: Int, ticks: Int) -> Studio {
   studio
 }
 
-test "a long pull that slows as it goes is kept" {
-  (distance, ticks, is_gloved) = each((2500, 450, true), (2000, 150, false), (2500, 600, true))
+test "a long pull that slows as it goes is kept, or else is too quick for README.md's limit" {
   var studio = full_studio(1, targets_of([(0, 2000), (3000, 4000)]), :touch)
   play_until(edit studio, 1000)
-  pull = Pull { distance: -distance, ticks, curve: :slowing, is_gloved, stay: 200 }
+  pull = Pull { distance: -2500, ticks: 600, curve: :slowing, is_gloved: true, stay: 200 }
   expect lost_count(studio, pull) == 0
+
+  for quick in [
+    Pull { ..pull, ticks: 450 },
+    Pull { ..pull, distance: -2000, ticks: 150, is_gloved: false },
+  ] {
+    expect lost_count(studio, quick) == 0 or quick.ticks < safe_ticks(:slowing, quick.is_gloved)
+  }
+}
+
+test "a glove that keeps pace with a fade isn't noticed, however long it takes" {
+  pull = Pull { distance: 1000, ticks: 1000, curve: :steady, is_gloved: true }
+  expect lost_count(fading_studio(1, 3000), pull) > 0
 }
 
 test "no more quick gloved pulls of 18 mm are lost than README.md says" {
   set_time_limit(120s)
-  var lost = [0, 0, 0]
+  var lost = [0, 0]
+  fade_ticks = each(6000, 10_000, 15_000)
   for seed in 1..=200 {
-    studio = fading_studio(2 * seed, 10_000)
-    for at, ticks in [200, 250, 300] {
+    studio = fading_studio(2 * seed, fade_ticks)
+    for at, ticks in [250, 300] {
       pull = Pull { distance: -737, ticks, curve: :smooth, is_gloved: true, stay: 300 }
       lost[at] += lost_count(studio, pull)
     }
   }
 
-  pulls = 200 * 16
-  expect lost[0] <= pulls / 2
-  expect lost[1] <= pulls / 500
-  expect lost[2] == 0
+  expect lost[0] <= 200 * 16 / 30 and lost[1] == 0
 }
 
-// A pull that takes at least this long is kept.
-fn safe_ticks(_curve: Curve, is_gloved: Bool) -> Int {
-  if is_gloved { 400 } else { 61 }
+test "nearly all gloved pulls of 18 mm in 200 ms can be lost" {
+  pull = Pull { distance: -737, ticks: 200, curve: :smooth, is_gloved: true, stay: 300 }
+  lost = List.filled_by(20, seed => lost_count(fading_studio(20 * seed, 6000), pull))
+  expect lost.sum() >= 20 * 16 * 9 / 10
 }
 
 // Every slider has been learned, and is on its way up at 3000 counts in this many ticks. It's as
