@@ -1,7 +1,7 @@
 # Notes
 
 ## Open questions
-- What should a retime do when it rounds several targets to the same millisecond? Rule 9 forbids that, and the ticket doesn't say. It's common: a pass writes a join and its first level 1 ms apart, and 24 to 25 closes one such gap in 25. Here the first of them takes that millisecond, the last takes the next if no other target lands there, and the rest are dropped. So a cut stays a cut, and nothing is over 1 ms late, but a level that lasted about a millisecond can be lost. Refusing would bar ordinary scenes, keeping just one would turn a cut into a long fade, and pushing them all along would leave a dense mix as late as before.
+None.
 
 ## Rules that must always hold
 1. A slider that I'm known to be touching gets no motor power.
