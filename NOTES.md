@@ -35,7 +35,7 @@ None.
 - A slider that doesn't come loose under 65% power counts as held.
 - A stored mix overrides streamed targets, which go on by the driver's clock meanwhile. It joins a fade in its middle, and stands still while the playhead does.
 - Read mode never writes, and nothing is written while stopped. Touch mode writes from a gesture, or from a bare finger once the wait after the motor is over, until the hold ends. Latch mode goes on to the end of the pass, with the motor off. Resistance only writes by taking back a return, and holding still makes no edit.
-- If a hand moved a slider more than 8 counts in the 16 ms before a pass, it may have thrown it. With no touch, that pass then waits as it does after the motor, before it counts any movement.
+- If a slider moved more than 8 counts in the 16 ms before a pass, a hand may have thrown it. With no touch, that pass then waits as it does after the motor, before it counts any movement.
 - A stretch is joined to the mix where the hand took the slider, or where play began. If it was already held for resisting, a bare finger took it when it first touched, and a gloved one when the resistance was met. A stretch ends with a straight return to the old mix, and a bare finger that takes the slider during that starts a new stretch from its line.
 - Resistance takes back the whole return, even if a glove only caught the slider partway up. If a hand then moves or touches the slider, the mix steps from the kept level to the slider's position. A return isn't taken back once its pass has ended, or if the slider is out of room.
 - Joins and returns count toward a slider's room, so a stretch needs at least three points. A slider that runs out ends its stretch with a return, and writes no more in that pass. It then follows the mix, even in latch mode. The host can tell until the next pass begins, or that mix is replaced or unloaded. A retime doesn't count as replacing it.

@@ -23,7 +23,7 @@ pub data Grip {
   is_touching: Bool,
   // Whether it's surely a hand, and not a jam or the motor, that put it there.
   is_in_control: Bool,
-  is_moving: Bool = false,  // Whether a hand has it on the move, or has just thrown it.
+  is_moving: Bool = false,
 }
 
 fn Grip.is_resisting(self) -> Bool { @is_held and not @is_touching and not @is_in_control }

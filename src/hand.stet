@@ -53,7 +53,7 @@ pub type Hand {
   pub readonly hold_left: Size = 0,
   pub readonly coast: Coast = Coast(),
   pub readonly anchor: Anchor = Anchor(0),
-  pub readonly is_moving: Bool = false,  // Whether the slider is moving, and not by the motor.
+  pub readonly is_moving: Bool = false,  // Whether the slider is going fast enough to run on.
   trail: Trail = Trail {},
 }
   claim if @is_touching { @hold_left > 0 }
@@ -100,8 +100,7 @@ pub fn Hand.sense_movement(
     @anchor = Anchor(position)
   }
 
-  earlier = @trail.add(position)
-  @is_moving = @coast.is_over and (position - earlier).abs() > jitter
+  @is_moving = (position - @trail.add(position)).abs() > jitter
 
   from = @anchor.position
   if (position - from).abs() <= jitter {

@@ -38,7 +38,7 @@ spec fn has_same_limits(before: Automation, after: Automation) -> Bool {
 }
 
 // A slider is disturbed once it's touched in a pass, or is more than 8 counts from where it first
-// stood in it. That's where it was in the first tick, unless a hand had left it moving.
+// stood in it. That's where it was in the first tick, unless it was moving.
 pub spec fn watches_pass(from: PassWatch, to: PassWatch, grip: Grip) -> Bool {
   if grip.is_touching { return to is :disturbed }
   match from {

@@ -10,7 +10,8 @@ pub type PassWatch = starting | running_on(Coast) | standing_at(Position) | dist
 pub fn PassWatch.observe(edit self, grip: Grip) {
   if grip.is_touching { self = :disturbed }
 
-  // A hand may have thrown the slider just before the pass, and left.
+  // A hand may have thrown the slider just before the pass, and left. It can do that even in the
+  // wait after the motor, which may then end while the slider is still running on.
   if self is :starting {
     self = if grip.is_moving { :running_on(Coast()) } else { :standing_at(grip.position) }
   }

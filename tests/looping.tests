@@ -84,6 +84,20 @@ test "a gesture from before a pass has to move more than 8 counts in it to write
   expect (bench.driver.stored_mix(0) != scene[..]) == is_written
 }
 
+test "a slider that's thrown in the wait after the motor writes nothing in the next pass" {
+  var studio = full_studio(1, scene, :latch)
+  play_until(edit studio, 3000)
+  studio.grab_all(is_gloved: each(false, true))
+  ticks = 40 + 2 * each(0..50)
+  studio.pull_all(-each(4, 6, 12) * ticks, ticks)
+  studio.let_all_go()
+  studio.driver.locate(0)
+  mixes = mixes_of(studio)
+  studio.run(300)
+  studio.driver.stop()
+  expect mixes_of(studio) == mixes
+}
+
 // A hand may nudge, resist or throw a slider, which can then still be running on in the next pass.
 test "a pass with no hand changes no mix, whatever a hand did just before it" (seed: Int) {
   var rng = random.new(seed), studio = full_studio(seed, scene, each(:latch, :touch))
