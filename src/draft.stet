@@ -72,7 +72,8 @@ pub fn Draft.extend(edit self, is_bend: Bool, latest: Target, return_end: Target
   true
 }
 
-// Takes back the latest return, and keeps the level that it began from until this time.
+// Takes back the latest return, and keeps the level that it began from until this time. A line
+// that's already flat just gets longer, so a long hold takes only one point of room.
 pub fn Draft.keep_level(edit self, time: Tick, return_end: Target) -> Bool {
   proved require @points().size > 0
 
