@@ -51,20 +51,63 @@ test "a dip ends after the glove that held it has lifted" {
   expect every slider in 0..16 { studio.distance(slider, 3000) <= 12.0 }
 }
 
-test "a return that meets no resistance begins when the first hold ends" {
-  var studio = dipped_studio(each(0..8)), held_until = [0; 16]
-  studio.let_all_go()
-  while studio.driver.playhead < 4000 {
+// Plays on to this time, and returns when each slider's latest hold ended.
+fn play_past_holds(edit studio: Studio, time: Int) -> [Int; 16] {
+  var held_until = [0; 16]
+  while studio.driver.playhead < time {
     studio.run(1)
     for slider in 0..16 {
       if studio.driver.is_held(slider) { held_until[slider] = studio.driver.playhead + 1 }
     }
   }
 
+  held_until
+}
+
+test "a return that meets no resistance begins when the first hold ends" {
+  var studio = dipped_studio(each(0..8))
+  studio.let_all_go()
+  held_until = play_past_holds(edit studio, 4000)
   studio.driver.stop()
   for slider, mix in mixes_of(studio) {
     end = held_until[slider]
     expect end <= 2500 and runs_straight(mix, end, end + 500, 3000)
+  }
+}
+
+test "a stop ends a dip with a return, which the next pass can't take back" {
+  seed = each(0..8)
+  var studio = dipped_studio(seed)
+  held_until = play_past_holds(edit studio, 3000)
+  studio.driver.stop()
+  mixes = mixes_of(studio)
+  for slider, mix in mixes {
+    // On two of these sliders, the stop falls between two holds, so the return has already begun.
+    end = if (seed, slider) is (1, 13) | (6, 15) { held_until[slider] } else { 3000 }
+    last_level = mix[mix.size - 3]
+    expect last_level.time == end and last_level.position < 1100
+    expect mix.last_items(2) == targets_of([(end + 500, 3000), (12_000, 3000)])
+  }
+
+  play_until(edit studio, 8000)
+  studio.driver.stop()
+  expect mixes_of(studio) == mixes
+}
+
+test "a glove that catches a return partway up keeps the old level" {
+  var studio = full_studio(each(0..8), flat, :touch)
+  play_until(edit studio, 1000)
+  studio.grab_all(is_gloved: false)
+  studio.pull_all(-2000, 500, :smooth)
+  play_until(edit studio, 1700)
+  studio.let_all_go()
+  play_until(edit studio, 2000)
+  studio.grab_all(is_gloved: true)
+  play_until(edit studio, 3000)
+  studio.driver.stop()
+  for slider, mix in mixes_of(studio) {
+    expect 1900.0 <= studio.desk.sliders[slider].position <= 2200.0
+    expect every time in 1500..=3000 { level_at(mix, time) < 1100.0 }
   }
 }
 

@@ -2,7 +2,7 @@
 
 import faders { Settings, Speed, Target }
 import random
-import /simulation { Mechanics }
+import /simulation { Desk, Mechanics }
 import ./scene { full_studio, mixes_of, play_until, targets_of }
 import ./studio { Studio }
 
@@ -44,6 +44,23 @@ test "sliders finish their fade after a call that holds up the ticks" {
   run_with_no_hold(edit studio, 500)
   expect studio.edits.all(edits => edits.is_empty())
   expect every slider in 0..16 { studio.distance(slider, 3500) <= 12.0 }
+}
+
+test "a load on one slider allows for a hold-up on all, even those with streamed targets" {
+  seed = each(0..4)
+  var studio = Studio { ..Studio(seed), desk: Desk(seed, 500) }
+  for slider in 0..16 {
+    for target in targets_of([(1, 500), (2000, 500), (2480, 3500)]) {
+      studio.driver.add_target(slider, target)
+    }
+  }
+
+  studio.run(2240)
+  studio.driver.load_mix(15, targets_of([(0, 3500)]))
+  studio.hold_up(20)
+  run_with_no_hold(edit studio, 1000)
+  expect studio.edits.all(edits => edits.is_empty())
+  expect every slider in 0..16 { studio.distance(slider, 3500) <= 20.0 }
 }
 
 test "a glide goes on through a hold-up, close to the mix and with no new start" {

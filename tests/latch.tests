@@ -1,7 +1,11 @@
 // Latch mode goes on writing after the hand has left.
 
+import faders { Target }
 import /simulation { Mechanics }
-import ./scene { dip, is_flat, level_at, mix_of, play_until, runs_straight, scene, scene_studio }
+import ./scene {
+  dip, full_studio, is_flat, level_at, mix_of, mixes_of, play_until, runs_straight, scene,
+  scene_studio,
+}
 
 test "a latched slider stays put, unpowered, and is written until the stop" {
   var studio = scene_studio(each(0..30), :latch)
@@ -47,6 +51,24 @@ test "a locate ends the pass, and with it the latch" {
   studio.run(1000)
   studio.driver.stop()
   expect studio.distance(0, 1500) <= 41.0 and mix_of(studio) == mix
+}
+
+test "one false touch overwrites the rest of a pass, and an undo mends it" {
+  var studio = full_studio(each(0..8), scene, :latch)
+  play_until(edit studio, 4500)
+  var readings = studio.desk.read()
+  for edit reading in readings { reading.capacitance = 1000 }
+  studio.tick(readings)
+  play_until(edit studio, 8000)
+  studio.driver.stop()
+  expect studio.edits.all(edits => edits.is_empty())
+  for mix in mixes_of(studio) {
+    expect every time in 4500..=8000 { level_at(mix, time).is_near(3000.0, 25.0) }
+    expect mix.last() == Target { time: 8500, position: 500 }
+  }
+
+  studio.driver.undo()
+  expect mixes_of(studio).all(mix => mix == scene)
 }
 
 test "a jam counts as held, but writes nothing" {

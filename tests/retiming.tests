@@ -55,6 +55,18 @@ test "a half rounds up, for targets and the playhead" {
   expect driver.playhead == 5
 }
 
+test "a retime can put the playhead on the other side of a cut" {
+  var bench = Bench()
+  bench.driver.load_mix(0, targets_of([(0, 0), (1012, 0), (1013, 4000), (5000, 4000)]))
+  bench.driver.locate(1013)
+  bench.feed(1000)
+  expect bench.driver.mix_position(0) == 4000
+
+  bench.driver.retime(24, 25)
+  bench.feed(1000)
+  expect bench.driver.playhead == 972 and bench.driver.mix_position(0) == 0
+}
+
 test "a retime waits for the stop, and forfeits the undo unless the rates are equal" {
   var studio = scene_studio(1, :touch)
   play_dip(edit studio)

@@ -2,7 +2,7 @@
 
 import faders { Settings, Target }
 import ./bench { Bench }
-import ./scene { dip, level_at, mix_of, play_until, scene, scene_studio }
+import ./scene { dip, level_at, mix_of, play_until, scene, scene_studio, targets_of }
 import ./studio { Studio }
 
 test "a slider that runs out in an hour's mix keeps its first moves, and the rest is as it was" {
@@ -74,6 +74,45 @@ test "a stretch needs room for a join, a level and a return" {
   bench.feed(1000, capacitance: 1000, ticks: 300)
   bench.driver.stop()
   expect bench.driver.stored_mix(0)?.size == size and bench.driver.is_out_of_room(0) == (room < 4)
+}
+
+// Slider 0 has run out of room, in a pass that's still playing.
+fn full_bench() -> Bench {
+  var bench = Bench(Settings { room: 3 })
+  bench.driver.load_mix(0, targets_of([(0, 1000)]))
+  bench.driver.set_mode(0, :touch)
+  bench.driver.play()
+  bench.feed(1000, capacitance: 1000, ticks: 100)
+  bench.feed(1000, ticks: 100)
+  expect bench.driver.is_out_of_room(0)
+  bench
+}
+
+test "a slider is still out of room after a stop, and after an undo or a locate that follows" {
+  var bench = full_bench()
+  bench.driver.stop()
+  expect bench.driver.is_out_of_room(0)
+
+  if each(false, true) { bench.driver.undo() } else { bench.driver.locate(0) }
+  expect bench.driver.is_out_of_room(0)
+}
+
+test "a slider is no longer out of room once its mix is loaded again or unloaded" {
+  var bench = full_bench()
+  bench.driver.stop()
+  if each(false, true) {
+    bench.driver.load_mix(0, targets_of([(0, 1000)]))
+  } else {
+    bench.driver.unload_mix(0)
+  }
+
+  expect not bench.driver.is_out_of_room(0)
+}
+
+test "a slider is no longer out of room after a locate while playing" {
+  var bench = full_bench()
+  bench.driver.locate(0)
+  expect not bench.driver.is_out_of_room(0)
 }
 
 test "writing ends in time for its return to end with time itself" {
