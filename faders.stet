@@ -8,6 +8,7 @@ must only panic explicitly
 import ./src/automation { Automation }
 import ./src/channel { Channel }
 import ./src/friction
+import ./src/hold_up { HoldUp }
 import ./src/mix { is_extended, is_in_order, is_on_mix, is_too_early }
 import ./src/recorder
 import ./src/retime { RateChange }
@@ -52,17 +53,12 @@ pub Refusal is Shown {
   }
 }
 
-// A slow call holds up the ticks, while the sliders move on. The driver can't tell for how long,
-// and the jump takes up to this many ticks to come through the position filter.
-const max_jump_delay = 3
-type JumpDelay = Int where 0 <= it <= max_jump_delay
-
 pub type Driver {
   pub readonly settings: Settings,
   pub readonly now: Tick = 0,       // How many ticks there have been.
   pub readonly playhead: Tick = 0,  // The time in the scene, which stored mixes go by.
   pub readonly is_playing: Bool = false,
-  jump_ticks_left: JumpDelay = 0,
+  hold_up: HoldUp = HoldUp(),
   channels: [Channel; slider_count],
 }
   claim every method { @now >= old @now and @settings == old @settings }
@@ -108,7 +104,7 @@ pub spec fn Driver.targets(self, slider: SliderIndex) -> [Target] {
 
 spec fn Driver.differs_only_in_mix(self, before: Driver, slider: SliderIndex) -> Bool {
   (@now, @playhead, @is_playing) == (before.now, before.playhead, before.is_playing)
-    and @jump_ticks_left == before.jump_ticks_left
+    and @hold_up == before.hold_up
     and @channels[slider].differs_only_in_mix(before.channels[slider])
     and every other in 0..slider_count {
       other == slider or identical(@channels[other], before.channels[other])
@@ -127,7 +123,7 @@ pub fn Driver.load_mix(edit self, slider: SliderIndex, targets: [Target])
   if targets.is_empty() { fail Refusal.empty_mix }
   check_order(targets)
   @channels[slider].automation = Automation(targets, @playhead, @settings)
-  @jump_ticks_left = max_jump_delay
+  @hold_up.report()
   @forfeit_undo()
 }
 
@@ -194,7 +190,7 @@ pub fn Driver.stop(edit self) {
 
   has_written = @has_written()
   @is_playing = false
-  @jump_ticks_left = max_jump_delay
+  @hold_up.report()
   for slider in 0..slider_count {
     // The prover can find these, but each program that imports this would have to wait for it.
     invariant every other in slider..slider_count {
@@ -212,7 +208,7 @@ pub fn Driver.stop(edit self) {
 
 // While playing, this ends one pass and begins another.
 pub fn Driver.locate(edit self, time: Tick) {
-  claim @is_playing == old @is_playing and @playhead == time
+  claim @is_playing == old @is_playing and @playhead == time and @hold_up.ticks_left == 3
   claim @differs_only_in_automation(old self)
   claim every slider in 0..slider_count {
     @channels[slider].has_kept_pass(old @channels[slider], (old self).has_written())
@@ -221,6 +217,7 @@ pub fn Driver.locate(edit self, time: Tick) {
   was_playing = @is_playing
   @stop()
   @playhead = time
+  @hold_up.report()
   for edit channel in @channels { channel.locate(time) }
 
   if was_playing { @play() }
@@ -271,7 +268,7 @@ pub fn Driver.retime(edit self, old_rate: FrameRate, new_rate: FrameRate) fails 
   if not @channels.all(channel => channel.can_retime(change)) { fail :past_end_of_time }
 
   @playhead = playhead
-  @jump_ticks_left = max_jump_delay
+  @hold_up.report()
   for slider in 0..slider_count {
     // As in `stop`, these spare each program that imports this a long search.
     invariant every other in slider..slider_count {
@@ -338,10 +335,10 @@ spec fn Driver.differs_only_in_stored_mix(self, before: Driver, slider: SliderIn
 
 // Services every slider. Apply each response's power to its motor at once.
 pub fn Driver.tick(edit self, readings: [Reading; slider_count]) -> [Response; slider_count] {
-  spec is_moving = old @is_playing and old @playhead < last_tick
-  claim @is_playing == old @is_playing and @playhead == old @playhead + Int(is_moving)
+  spec is_advancing = old @is_playing and old @playhead < last_tick
+  claim @is_playing == old @is_playing and @playhead == old @playhead + Int(is_advancing)
   claim every slider in 0..slider_count { @has_same_mixes(old self, slider) }
-  claim @jump_ticks_left == max(old @jump_ticks_left - 1, 0)
+  claim @hold_up.ticks_left == max(old @hold_up.ticks_left - 1, 0)
   claim every slider in 0..slider_count {
     spec before = (old @channels)[slider]
     spec after = @channels[slider]
@@ -349,8 +346,8 @@ pub fn Driver.tick(edit self, readings: [Reading; slider_count]) -> [Response; s
       before,
       after,
       @now,
-      is_moving,
-      old @jump_ticks_left > 0,
+      is_advancing,
+      old @hold_up.ticks_left > 0,
       readings[slider],
       @settings,
       result[slider],
@@ -377,13 +374,12 @@ pub fn Driver.tick(edit self, readings: [Reading; slider_count]) -> [Response; s
   @now = Tick.of(@now + 1) else clock_ran_out()
   is_advancing = @is_playing and @playhead < last_tick
   if is_advancing { @playhead += 1 }
-  may_jump = @jump_ticks_left > 0
-  if may_jump { @jump_ticks_left -= 1 }
+  may_show_hold_up = @hold_up.tick()
 
   var responses = [Response {}; slider_count]
   for slider in 0..slider_count {
     responses[slider] =
-      @channels[slider].tick(@now, is_advancing, may_jump, readings[slider], @settings)
+      @channels[slider].tick(@now, is_advancing, may_show_hold_up, readings[slider], @settings)
   }
 
   responses
@@ -413,7 +409,7 @@ pub fn Driver.learned_friction(self, slider: SliderIndex) -> Friction? {
 // The rest are for the proofs in proved.stet.
 internal spec fn Driver.channel(self, slider: SliderIndex) -> Channel { @channels[slider] }
 
-internal spec fn Driver.jump_delay(self) -> JumpDelay { @jump_ticks_left }
+internal spec fn Driver.hold_up_ticks_left(self) -> Int { @hold_up.ticks_left }
 
 internal fn Driver.is_touched(self, slider: SliderIndex) -> Bool {
   @channels[slider].hand.is_touching

@@ -50,9 +50,9 @@ pub fn arrived_slider_rests(
   proved require stands_still(driver, slider, target, 1032)
   claim result
 
-  // The count can only begin once any jump from ticks that were held up has come through.
+  // The count can only begin once no hold-up can still show.
   for at, readings in session[..3] {
-    invariant driver.now == old driver.now + at and driver.jump_delay() <= 3 - at
+    invariant driver.now == old driver.now + at and driver.hold_up_ticks_left() <= 3 - at
     invariant has_same_mix(driver, old driver, slider)
 
     _ = driver.tick(readings)
@@ -60,7 +60,7 @@ pub fn arrived_slider_rests(
 
   var power = 0
   for at, readings in session[3..] {
-    invariant driver.now == old driver.now + 3 + at and driver.jump_delay() == 0
+    invariant driver.now == old driver.now + 3 + at and driver.hold_up_ticks_left() == 0
     invariant has_same_mix(driver, old driver, slider)
     invariant if driver.channel(slider).servo.is_resting() {
       power == 0
@@ -140,9 +140,9 @@ pub fn moved_slider_makes_edit(
   for at, readings in session {
     invariant is_seen_to_stop(driver.channel(slider), place, at)
 
-    spec (before, may_jump) = (driver.channel(slider), driver.jump_delay() > 0)
+    spec (before, may_show_hold_up) = (driver.channel(slider), driver.hold_up_ticks_left() > 0)
     response = driver.tick(readings)[slider]
-    proof sees_stop(before, driver.channel(slider), response, may_jump, place, at)
+    proof sees_stop(before, driver.channel(slider), response, may_show_hold_up, place, at)
     if response.power != 0 or not is_near(driver, slider, place, 4) { return true }
   }
 
@@ -151,7 +151,7 @@ pub fn moved_slider_makes_edit(
     invariant 1 < ticks_left <= 900 and is_left_at(driver.channel(slider), place, ticks_left)
 
     was_held = driver.is_held(slider)
-    spec (before, may_jump) = (driver.channel(slider), driver.jump_delay() > 0)
+    spec (before, may_show_hold_up) = (driver.channel(slider), driver.hold_up_ticks_left() > 0)
     response = driver.tick(readings)[slider]
     spec after = driver.channel(slider)
     proof keeps_watching(
@@ -160,7 +160,7 @@ pub fn moved_slider_makes_edit(
       readings[slider],
       driver.settings,
       response,
-      may_jump,
+      may_show_hold_up,
       place,
       ticks_left,
     )
@@ -248,7 +248,7 @@ pub fn pass_with_only_motor_changes_nothing(
     invariant driver.is_playing and is_unmoved(driver.channel(slider), place)
 
     spec (was, from) = (driver.channel(slider), place)
-    spec is_moving = driver.playhead < last_tick
+    spec is_advancing = driver.playhead < last_tick
     if driver.may_be_moved_by_motor(slider) { place = places[at + 1] }
     response = driver.tick(readings)[slider]
     if driver.is_touched(slider) { return true }
@@ -258,7 +258,7 @@ pub fn pass_with_only_motor_changes_nothing(
       driver.channel(slider),
       readings[slider],
       response,
-      is_moving,
+      is_advancing,
       from,
       place,
     )

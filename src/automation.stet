@@ -23,7 +23,7 @@ pub data Grip {
   is_touching: Bool,
   // Whether it's surely a hand, and not a jam or the motor, that put it there.
   is_in_control: Bool,
-  is_moving: Bool = false,
+  is_moving: Bool,  // Whether the slider is going fast enough to run on.
 }
 
 fn Grip.is_resisting(self) -> Bool { @is_held and not @is_touching and not @is_in_control }
@@ -121,19 +121,19 @@ pub fn Automation.undo(edit self) {
 pub fn Automation.forfeit_undo(edit self) { @earlier = none }
 
 // Returns where the slider should be, after moving on by a millisecond if the playhead has.
-pub fn Automation.tick(edit self, is_playing: Bool, mode: Mode, grip: Grip) -> Goal {
-  proved require if is_playing { @mix.time < last_tick } else { not @is_writing() }
+pub fn Automation.tick(edit self, is_advancing: Bool, mode: Mode, grip: Grip) -> Goal {
+  proved require if is_advancing { @mix.time < last_tick } else { not @is_writing() }
   claim never panics
-  claim plays_mix(old self, self, is_playing, result.now, result.ahead)
-  claim if is_playing { watches_pass(old @watch, @watch, grip) }
-  claim writes_by_mode(old self, self, is_playing, mode, grip)
-  claim writes_only_for_hand(old self, self, is_playing, mode, grip)
+  claim plays_mix(old self, self, is_advancing, result.now, result.ahead)
+  claim if is_advancing { watches_pass(old @watch, @watch, grip) }
+  claim writes_by_mode(old self, self, is_advancing, mode, grip)
+  claim writes_only_for_hand(old self, self, is_advancing, mode, grip)
   claim if @is_writing() {
     result.now == grip.position and result.ahead == grip.position
   }
 
   before = Target { time: @mix.time, position: @level() }
-  if not is_playing { return Goal { now: before.position, ahead: before.position } }
+  if not is_advancing { return Goal { now: before.position, ahead: before.position } }
 
   is_returning = @draft.return_level(before.time) is not none
   @mix.advance()

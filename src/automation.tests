@@ -69,7 +69,13 @@ fn draw_grips(edit rng: random.Rng) -> List<Grip> {
     reach = [0, 5, 500][rng.below(3)]
     for _ in 0..1 + rng.below([1, 5, 60][rng.below(3)]) {
       position = (position + rng.below(2 * reach + 1) - reach).clamp(0, 4095)
-      grips.push(Grip { position, is_held, is_touching: is_held and is_touching, is_in_control })
+      grips.push(Grip {
+        position,
+        is_held,
+        is_touching: is_held and is_touching,
+        is_in_control,
+        is_moving: false,
+      })
     }
   }
 
@@ -91,7 +97,7 @@ test "a pass agrees with the plain version" (seed: Int, mode: Mode) {
   (targets, grips) = (draw_mix(edit rng), draw_grips(edit rng))
   (start, return_time) = (rng.below(100), 1 + rng.below([1, 5, 100][rng.below(3)]))
   var automation = Automation(targets, start, Settings { return_time })
-  for grip in grips { _ = automation.tick(is_playing: true, mode, grip) }
+  for grip in grips { _ = automation.tick(is_advancing: true, mode, grip) }
   automation.end_pass(has_any_written: true)
 
   for time, expected in plain_pass(targets, start, grips, mode, return_time) {
@@ -106,8 +112,15 @@ test "a finger that comes during a jam is joined to the mix where it touched" {
   targets = [Target { time: 0, position: 0 }, Target { time: 1000, position: 1000 }]
   var automation = Automation(targets, 100, Settings {})
   for time in 101..=500 {
-    grip = Grip { position: 100, is_held: true, is_touching: time > 400, is_in_control: time > 450 }
-    _ = automation.tick(is_playing: true, :touch, grip)
+    grip = Grip {
+      position: 100,
+      is_held: true,
+      is_touching: time > 400,
+      is_in_control: time > 450,
+      is_moving: false,
+    }
+
+    _ = automation.tick(is_advancing: true, :touch, grip)
   }
 
   automation.end_pass(has_any_written: true)

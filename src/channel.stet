@@ -189,15 +189,15 @@ pub fn Channel.forfeit_undo(edit self) {
 pub fn Channel.tick(
   edit self,
   now: Tick,
-  is_playing: Bool,
-  may_jump: Bool,  // Whether ticks may have been held up just before this position.
+  is_advancing: Bool,  // Whether the playhead moves on in this tick.
+  may_show_hold_up: Bool,
   reading: Reading,
   settings: Settings,
 ) -> Response {
   require now > 0
   proved require @is_at(now - 1)
-  proved require if is_playing and @automation is some(stored) { stored.mix.time < last_tick }
-  proved require is_playing or not (@is_writing() or @is_keeping())
+  proved require if is_advancing and @automation is some(stored) { stored.mix.time < last_tick }
+  proved require is_advancing or not (@is_writing() or @is_keeping())
   claim @is_at(now)
   claim never panics
   claim result.power == @servo.power
@@ -206,13 +206,13 @@ pub fn Channel.tick(
   claim rules.gives_back(old self, self, reading, settings)
   claim rules.records_every_hand(old self, self, result)
   claim rules.records_only_hands(old self, self, result)
-  claim rules.watches_coast(old self, self, may_jump)
+  claim rules.watches_coast(old self, self, may_show_hold_up)
   claim rules.retraces_hand(old self, self, result, now)
-  claim rules.plays_stored_mix(old self, self, is_playing, reading)
-  claim rules.writes_only_hands(old self, self, result, is_playing)
+  claim rules.plays_stored_mix(old self, self, is_advancing, reading)
+  claim rules.writes_only_hands(old self, self, result, is_advancing)
   claim rules.stays_at_rest(old self, self, result, settings.tolerance)
   claim rules.sets_off(old self, self, result, settings.tolerance)
-  claim rules.winds_down(old self, self, may_jump)
+  claim rules.winds_down(old self, self, may_show_hold_up)
   claim rules.is_gentle(old @servo, @servo)
   claim if result.hand_edit is some(made) { made.time == now - 1 }
 
@@ -223,8 +223,8 @@ pub fn Channel.tick(
   is_recording = @recorder.is_recording()
   @hand.sense_touch(reading.capacitance, @position else reading.position, is_recording, settings)
   moved_from = if @position is some(position) {
-    has_jumped = may_jump and previous is some(from) and (position - from).abs() > jitter
-    @hand.sense_movement(position, @servo.power, has_jumped)
+    shows_hold_up = may_show_hold_up and previous is some(from) and (position - from).abs() > jitter
+    @hand.sense_movement(position, @servo.power, shows_hold_up)
   } else {
     none
   }
@@ -237,7 +237,7 @@ pub fn Channel.tick(
 
   if edit @automation is some(stored) {
     grip = grip_of(@hand, @position else reading.position, has_gesture: gesture_from is not none)
-    goal = stored.tick(is_playing, @mode, grip)
+    goal = stored.tick(is_advancing, @mode, grip)
   }
 
   @target = goal?.now
@@ -253,7 +253,7 @@ pub fn Channel.tick(
     before = Point { time: now - 1, position: from }
     Response { hand_edit: @record(before, Point { time: now, position }) }
   } else {
-    @drive(goal, position, may_jump, settings)
+    @drive(goal, position, may_show_hold_up, settings)
     Response { power: @servo.power }
   }
 }
@@ -275,14 +275,20 @@ fn Channel.record(edit self, before: Point, point: Point) -> HandEdit? {
   if @hand.has_slider() { @recorder.record(before, point) } else { @recorder.finish(before) }
 }
 
-fn Channel.drive(edit self, goal: Goal?, position: Position, may_jump: Bool, settings: Settings) {
+fn Channel.drive(
+  edit self,
+  goal: Goal?,
+  position: Position,
+  may_show_hold_up: Bool,
+  settings: Settings,
+) {
   proved require not @recorder.is_recording() and @position == position
   claim if (old @hand).has_slider() or ((old @servo).is_idle() and goal?.now == position) {
     @servo.is_idle() and identical(@hand, old @hand)
   }
 
   if goal is some(wanted) and not @hand.has_slider() {
-    if @servo.follow(wanted, position, settings, may_jump) is some(resistance) {
+    if @servo.follow(wanted, position, settings, may_show_hold_up) is some(resistance) {
       @hand.yield_to_resistance(resistance.earlier)
     }
   } else {

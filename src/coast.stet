@@ -26,14 +26,14 @@ pub type Coast {
   pub readonly newer: Position? = none,
   pub readonly ticks_to_skip: SpanTicks = 0,
   pub readonly rebound_spans: ReboundSpans = max_rebound_spans,
-  pub readonly is_stretched: Bool = false,  // Whether ticks were held up in this span.
+  pub readonly has_hold_up: Bool = false,  // Whether a hold-up has shown in this span.
 }
 
 pub fn Coast.new(last_power: Power = 0) -> Coast { Coast { last_power } }
 
 // Takes in where the slider is in each tick, from the last one that was powered.
-pub fn Coast.observe(edit self, position: Position, is_touched: Bool, has_jumped: Bool) {
-  if has_jumped { @is_stretched = true }
+pub fn Coast.observe(edit self, position: Position, is_touched: Bool, shows_hold_up: Bool) {
+  if shows_hold_up { @has_hold_up = true }
   if @ticks_to_skip > 0 {
     @ticks_to_skip -= 1
     return
@@ -43,12 +43,12 @@ pub fn Coast.observe(edit self, position: Position, is_touched: Bool, has_jumped
     (earlier, later) = (@onward(newer - older), @onward(position - newer))
 
     // A span that lasted longer than it seems to have can hide the slowing.
-    may_be_coasting = is_slowing(earlier, later) or (@is_stretched and later.abs() > jitter)
+    may_be_coasting = is_slowing(earlier, later) or (@has_hold_up and later.abs() > jitter)
     @is_over = not may_be_coasting and not @may_spring_back(earlier, later, is_touched)
     @rebound_spans = max(@rebound_spans - 1, 0)
   }
 
-  (@older, @newer, @ticks_to_skip, @is_stretched) = (@newer, position, span_ticks - 1, false)
+  (@older, @newer, @ticks_to_skip, @has_hold_up) = (@newer, position, span_ticks - 1, false)
 }
 
 fn Coast.onward(self, travel: Travel) -> Travel {

@@ -37,9 +37,9 @@ const load_correction = inertia * (1.0 - pole) * (1.0 - pole) * (1.0 - pole)
 // The observer starts from a guess at the speed, so its load means nothing for this long.
 const warmup_ticks = 24
 
-// After ticks have been held up, the observer takes this long to find the slider's speed again.
-const recovery_ticks = 10
-type RecoveryTicks = Int where 0 <= it <= recovery_ticks
+// After a hold-up, the observer takes this long to find the slider's speed again.
+const hold_up_recovery_ticks = 10
+type RecoveryTicks = Int where 0 <= it <= hold_up_recovery_ticks
 
 // Sliding friction is the load's average over about this many ticks.
 const learning_ticks = 28.0
@@ -70,7 +70,7 @@ pub type Glide {
   load: F64,  // The observed force of all that holds the slider back.
   feedback: F64 = 0.0,
   warmup_left: Size = warmup_ticks,
-  recovery_left: RecoveryTicks = 0,
+  hold_up_recovery_left: RecoveryTicks = 0,
   pub readonly sliding_friction: F64,
 }
 
@@ -89,21 +89,23 @@ pub fn Glide.new(
 
 fn Glide.along(self, value: Int) -> F64 { F64(value) * @direction.sign }
 
-// The slider may have sped up or slowed down while ticks were held up.
-pub fn Glide.doubt_speed(edit self) { @recovery_left = recovery_ticks }
+// The slider may have sped up or slowed down in a hold-up, so its speed has to be found again.
+pub fn Glide.recover_from_hold_up(edit self) { @hold_up_recovery_left = hold_up_recovery_ticks }
 
-// Takes in where the slider is after a tick at this power, or perhaps after many if it may jump.
-pub fn Glide.observe(edit self, position: Position, power: Power, may_jump: Bool = false) {
+// Takes in where the slider is after a tick at this power, and perhaps after a hold-up too.
+pub fn Glide.observe(edit self, position: Position, power: Power, may_show_hold_up: Bool) {
   claim if (old self).is_bounded() { @is_resisted_or_near(position) }
   claim every place: Position {
-    may_jump or identical(@ticks_left(place), (old self).ticks_left(place))
+    may_show_hold_up or identical(@ticks_left(place), (old self).ticks_left(place))
   }
 
-  if may_jump and @along(position) - @observed.position - @observed.speed > F64(jitter) {
+  shows_hold_up =
+    may_show_hold_up and @along(position) - @observed.position - @observed.speed > F64(jitter)
+  if shows_hold_up {
     @observed.position = @along(position)
-    @doubt_speed()
+    @recover_from_hold_up()
     @plan_from(position)
-  } else if @recovery_left > 0 {
+  } else if @hold_up_recovery_left > 0 {
     @observe_speed(position, power)
   } else {
     @observe_load(position, power)
@@ -123,7 +125,7 @@ fn Glide.observe_motion(edit self, position: Position, power: Power) -> F64 {
   surprise
 }
 
-// While the speed is in doubt, a surprise says nothing about the load, and the plan can't be kept.
+// While it's recovering, a surprise says nothing about the load, and the plan can't be kept.
 fn Glide.observe_speed(edit self, position: Position, power: Power) {
   claim if (old self).is_bounded() { @is_resisted_or_near(position) }
 
@@ -157,7 +159,7 @@ fn Glide.observe_load(edit self, position: Position, power: Power) {
 pub fn Glide.steer(edit self, goal: Goal, top_speed: Speed, power: Power) -> F64 {
   spec is_on_track = (old self).is_on_track()
   claim if is_on_track { @is_bounded() }
-  claim @recovery_left == max(old @recovery_left - 1, 0)
+  claim @hold_up_recovery_left == max(old @hold_up_recovery_left - 1, 0)
   claim if is_on_track and goal.now == goal.ahead { @reach() >= (old self).reach() + 0.999 }
   claim every place: Position {
     if is_on_track and goal.now == goal.ahead and (old self).distance_to(place) <= 320.0 {
@@ -180,7 +182,7 @@ pub fn Glide.steer(edit self, goal: Goal, top_speed: Speed, power: Power) -> F64
 
   @feedback += (correction - @feedback) / feedback_ticks
   @planned.advance(acceleration)
-  if @recovery_left > 0 { @recovery_left -= 1 }
+  if @hold_up_recovery_left > 0 { @hold_up_recovery_left -= 1 }
   (feedforward + @feedback) * @direction.sign
 }
 

@@ -5,7 +5,7 @@ fn Glide.drive(edit self, edit slider: Slider, goal: Goal, top_speed: Speed) {
   // This rig has no limit on how fast its power builds.
   power = @steer(goal, top_speed, 1000).to_int_clamped(-1000, 1000)
   slider.advance(power)
-  @observe(slider.read().position, power)
+  @observe(slider.read().position, power, may_show_hold_up: false)
 }
 
 // It has just come unstuck, as a glide expects.

@@ -92,11 +92,11 @@ pub fn Hand.sense_movement(
   edit self,
   position: Position,
   power: Power,
-  has_jumped: Bool,
+  shows_hold_up: Bool,
 ) -> Position? {
   if power != 0 { @coast = Coast(power) }
   if not @coast.is_over {
-    @coast.observe(position, @is_touching, has_jumped)
+    @coast.observe(position, @is_touching, shows_hold_up)
     @anchor = Anchor(position)
   }
 

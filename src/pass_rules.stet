@@ -12,19 +12,19 @@ import ./units { Position, last_tick }
 pub spec fn plays_mix(
   before: Automation,
   after: Automation,
-  is_playing: Bool,
+  is_advancing: Bool,
   now: Position?,
   ahead: Position?,
 ) -> Bool {
   opaque
 
   (targets, points, time) = (after.mix.targets, after.draft.points(), after.mix.time)
-  lead = if is_playing and not after.is_writing() { 32 } else { 0 }
+  lead = if is_advancing and not after.is_writing() { 32 } else { 0 }
   has_same_limits(before, after)
     and targets == before.mix.targets
     and identical(after.earlier, before.earlier)
-    and time == before.mix.time + Int(is_playing)
-    and (is_playing or identical(after, before))
+    and time == before.mix.time + Int(is_advancing)
+    and (is_advancing or identical(after, before))
     and now is some(level)
     and level == drafted_level(targets, points, time)
     and ahead is some(next)
@@ -75,12 +75,12 @@ spec fn goes_on(before: Automation, grip: Grip) -> Bool {
 pub spec fn writes_only_for_hand(
   before: Automation,
   after: Automation,
-  is_playing: Bool,
+  is_advancing: Bool,
   mode: Mode,
   grip: Grip,
 ) -> Bool {
   goes_on(before, grip)
-    or (is_playing and may_begin(after, mode, grip))
+    or (is_advancing and may_begin(after, mode, grip))
     or (after.draft.points() == before.draft.points()
       and not after.is_writing()
       and not after.is_keeping())
@@ -92,14 +92,14 @@ pub spec fn writes_only_for_hand(
 pub spec fn writes_by_mode(
   before: Automation,
   after: Automation,
-  is_playing: Bool,
+  is_advancing: Bool,
   mode: Mode,
   grip: Grip,
 ) -> Bool {
   opaque
 
   (earlier, points) = (before.draft.points(), after.draft.points())
-  if not is_playing { return true }
+  if not is_advancing { return true }
   if before.is_out_of_room() { return after.is_out_of_room() and points == earlier }
 
   is_due = goes_on(before, grip) or may_begin(after, mode, grip)

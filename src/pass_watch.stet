@@ -18,7 +18,7 @@ pub fn PassWatch.observe(edit self, grip: Grip) {
 
   match edit self {
     :running_on(coast) => {
-      coast.observe(grip.position, is_touched: false, has_jumped: false)
+      coast.observe(grip.position, is_touched: false, shows_hold_up: false)
       if coast.is_over { self = :standing_at(grip.position) }
     }
     :standing_at(place) => if (grip.position - place).abs() > jitter { self = :disturbed }

@@ -98,12 +98,12 @@ pub proof fn sees_stop(
   before: Channel,
   after: Channel,
   response: Response,
-  may_jump: Bool,
+  may_show_hold_up: Bool,
   place: Position,
   ticks: Size,
 ) {
   require is_seen_to_stop(before, place, ticks)
-  require obeys_touch(after, response, false), watches_coast(before, after, may_jump)
+  require obeys_touch(after, response, false), watches_coast(before, after, may_show_hold_up)
   require records_every_hand(before, after, response)
   claim if after.servo.power == 0 and is_there(after.position, place) {
     is_seen_to_stop(after, place, ticks + 1)
@@ -129,12 +129,12 @@ pub proof fn keeps_watching(
   reading: Reading,
   settings: Settings,
   response: Response,
-  may_jump: Bool,
+  may_show_hold_up: Bool,
   place: Position,
   ticks: Int,
 ) {
   require is_left_at(before, place, ticks), 1 < ticks <= 900, after.position is not none
-  require obeys_touch(after, response, false), watches_coast(before, after, may_jump)
+  require obeys_touch(after, response, false), watches_coast(before, after, may_show_hold_up)
   require records_every_hand(before, after, response), gives_back(before, after, reading, settings)
 
   spec is_let_go = before.hand.has_slider() and not after.hand.has_slider()
@@ -164,7 +164,7 @@ pub proof fn stays_unmoved(
   after: Channel,
   reading: Reading,
   response: Response,
-  is_playing: Bool,
+  is_advancing: Bool,
   from: Position,
   to: Position,
 ) {
@@ -172,7 +172,7 @@ pub proof fn stays_unmoved(
   require to == from or before.servo.power != 0 or not before.hand.coast.is_over
   require after.position is none or is_there(after.position, to), not after.hand.is_touching
   require records_every_hand(before, after, response)
-  require plays_stored_mix(before, after, is_playing, reading)
+  require plays_stored_mix(before, after, is_advancing, reading)
   claim is_unmoved(after, to)
 }
 

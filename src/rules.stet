@@ -15,8 +15,8 @@ pub spec fn keeps_rules(
   before: Channel,
   after: Channel,
   now: Tick,
-  is_playing: Bool,
-  may_jump: Bool,
+  is_advancing: Bool,
+  may_show_hold_up: Bool,
   reading: Reading,
   settings: Settings,
   response: Response,
@@ -27,13 +27,13 @@ pub spec fn keeps_rules(
     and gives_back(before, after, reading, settings)
     and records_every_hand(before, after, response)
     and records_only_hands(before, after, response)
-    and watches_coast(before, after, may_jump)
+    and watches_coast(before, after, may_show_hold_up)
     and retraces_hand(before, after, response, now)
-    and plays_stored_mix(before, after, is_playing, reading)
-    and writes_only_hands(before, after, response, is_playing)
+    and plays_stored_mix(before, after, is_advancing, reading)
+    and writes_only_hands(before, after, response, is_advancing)
     and stays_at_rest(before, after, response, settings.tolerance)
     and sets_off(before, after, response, settings.tolerance)
-    and winds_down(before, after, may_jump)
+    and winds_down(before, after, may_show_hold_up)
     and is_gentle(before.servo, after.servo)
 }
 
@@ -149,8 +149,8 @@ spec fn unpowered_ticks(channel: Channel) -> Int {
 
 // From its last power, a slider's position is marked every 32 ticks. It may be coasting for as long
 // as each span takes it more than 8 counts onward, and more than 16 fewer than the span before. In
-// a span where ticks were held up, as a jump of over 8 counts shows, it's enough that it moved.
-pub spec fn watches_coast(before: Channel, after: Channel, may_jump: Bool) -> Bool {
+// a span with a hold-up, which shows as over 8 counts in one tick, it's enough that it moved.
+pub spec fn watches_coast(before: Channel, after: Channel, may_show_hold_up: Bool) -> Bool {
   from = if before.servo.power != 0 { Coast(before.servo.power) } else { before.hand.coast }
   to = after.hand.coast
   position = after.position else return to == from
@@ -159,11 +159,12 @@ pub spec fn watches_coast(before: Channel, after: Channel, may_jump: Bool) -> Bo
   }
 
   if from.is_over { return to == from }
-  has_jumped = may_jump and before.position is some(previous) and (position - previous).abs() > 8
-  is_stretched = from.is_stretched or has_jumped
+  shows_hold_up =
+    may_show_hold_up and before.position is some(previous) and (position - previous).abs() > 8
+  has_hold_up = from.has_hold_up or shows_hold_up
   if from.ticks_to_skip > 0 {
     return not to.is_over
-      and to.is_stretched == is_stretched
+      and to.has_hold_up == has_hold_up
       and (to.older, to.newer) == (from.older, from.newer)
       and (to.last_power, to.rebound_spans) == (from.last_power, from.rebound_spans)
       and to.ticks_to_skip == from.ticks_to_skip - 1
@@ -172,14 +173,14 @@ pub spec fn watches_coast(before: Channel, after: Channel, may_jump: Bool) -> Bo
   is_over = from.older is some(older)
     and from.newer is some(newer)
     and not (8 < position - newer < newer - older - 16 or 8 < newer - position < older - newer - 16)
-    and not (is_stretched and (position - newer).abs() > 8)
+    and not (has_hold_up and (position - newer).abs() > 8)
     and not awaits_rebound(from, older, newer, position, after.hand.is_touching)
   is_judged = from.older is not none and from.newer is not none
   to.is_over == is_over
     and to.older == from.newer
     and to.newer == position
     and to.ticks_to_skip == 31
-    and not to.is_stretched
+    and not to.has_hold_up
     and to.last_power == from.last_power
     and to.rebound_spans == max(from.rebound_spans - Int(is_judged), 0)
 }
@@ -223,7 +224,7 @@ pub spec fn retraces_hand(before: Channel, after: Channel, response: Response, n
 pub spec fn plays_stored_mix(
   before: Channel,
   after: Channel,
-  is_playing: Bool,
+  is_advancing: Bool,
   reading: Reading,
 ) -> Bool {
   if after.mode != before.mode { return false }
@@ -240,9 +241,9 @@ pub spec fn plays_stored_mix(
     is_moving: after.hand.is_moving,
   }
 
-  plays_mix(from, to, is_playing, after.target, after.target_ahead)
-    and (not is_playing or watches_pass(from.watch, to.watch, grip))
-    and writes_by_mode(from, to, is_playing, before.mode, grip)
+  plays_mix(from, to, is_advancing, after.target, after.target_ahead)
+    and (not is_advancing or watches_pass(from.watch, to.watch, grip))
+    and writes_by_mode(from, to, is_advancing, before.mode, grip)
 }
 
 // Neither the motor's movement nor a jam is ever written, and the motor is off while a hand's is.
@@ -251,18 +252,18 @@ pub spec fn writes_only_hands(
   before: Channel,
   after: Channel,
   response: Response,
-  is_playing: Bool,
+  is_advancing: Bool,
 ) -> Bool {
   if after.written() == before.written() and not after.is_writing() { return true }
   if after.is_keeping() or (before.is_keeping() and not after.is_writing()) {
-    return is_playing
+    return is_advancing
       and has_same_level(before, after)
       and (response.power == 0 or not after.is_keeping())
   }
 
   is_shown = after.hand.is_touching or after.recorder.is_recording()
   may_begin = before.mode != :read and after.automation?.watch == :disturbed
-  is_playing
+  is_advancing
     and (before.is_writing() or (is_shown and (may_begin or before.is_keeping())))
     and unpowered_ticks(before) >= 64
     and after.hand.coast.is_over
@@ -322,11 +323,11 @@ pub spec fn is_gentle(from: Servo, to: Servo) -> Bool {
 }
 
 // While the mix stands still, a move that has stopped getting anywhere comes a tick nearer its end,
-// unless ticks may just have been held up. So does the landing of a slider that stands still.
+// unless a hold-up may show in it. So does the landing of a slider that stands still.
 // proved.stet adds these ticks up.
-pub spec fn winds_down(before: Channel, after: Channel, may_jump: Bool) -> Bool {
+pub spec fn winds_down(before: Channel, after: Channel, may_show_hold_up: Bool) -> Bool {
   position = after.position else return true
-  (may_jump
+  (may_show_hold_up
       or after.target != after.target_ahead
       or nears_rest(before.servo, after.servo, position))
     and lands(before.servo, after.servo, position)

@@ -92,27 +92,27 @@ pub fn Servo.follow(
   goal: Goal,
   position: Position,
   settings: Settings,
-  may_jump: Bool = false,
+  may_show_hold_up: Bool,
 ) -> Resistance? {
   spec way = way_to_move(position, goal, settings.tolerance)
   claim is_gentle(old self, self)
   claim lands(old self, self, position)
   claim if (old self).is_idle() and goal.now == position { @is_idle() and result is none }
-  claim if goal.now == goal.ahead and not may_jump { nears_rest(old self, self, position) }
+  claim if goal.now == goal.ahead and not may_show_hold_up { nears_rest(old self, self, position) }
   claim if (old self).is_resting() and @landing_left() == 0 and result is none {
     (@power > 0) == (way == :up)
       and (@power < 0) == (way == :down)
       and @is_resting() == (way is none)
   }
 
-  if edit @phase is :gliding(move) { move.glide.observe(position, @power, may_jump) }
+  if edit @phase is :gliding(move) { move.glide.observe(position, @power, may_show_hold_up) }
   if @phase.is_resisted(position, @friction) {
     @power = 0
     @phase.cut_short(position)
     return @count_setback()
   }
 
-  @update_phase(goal, position, settings.tolerance, may_jump)
+  @update_phase(goal, position, settings.tolerance, may_show_hold_up)
   @power = match edit @phase {
     :resting(_) => 0
     :pushing(push) => press(edit push, @power)
@@ -141,7 +141,7 @@ fn Servo.update_phase(
   goal: Goal,
   position: Position,
   tolerance: Tolerance,
-  may_jump: Bool,
+  may_show_hold_up: Bool,
 ) {
   claim lands(old self, self, position)
   claim match (old @phase, @phase) {
@@ -151,7 +151,7 @@ fn Servo.update_phase(
       and push.effort <= 650.0
       and way_to_move(position, goal, tolerance) == push.direction
     (:pushing(_), :gliding(move)) =>
-      move.glide.is_on_track() and (may_jump or not move.glide.is_recovering())
+      move.glide.is_on_track() and (may_show_hold_up or not move.glide.is_recovering())
     (_, :resting(_)) => @landing_left() == landing_ticks
     else => identical(self, old self)
   }
@@ -168,7 +168,7 @@ fn Servo.update_phase(
     }
     :pushing(push) => if push.breakaway(position, @friction) is some(found) {
       var glide = Glide(position, push.direction, notice_speed, found.sliding)
-      if may_jump { glide.doubt_speed() }
+      if may_show_hold_up { glide.recover_from_hold_up() }
       @phase = :gliding(Move { glide, sticking: found.sticking })
     } else if not push.is_needed(goal, tolerance) {
       @rest(position)

@@ -12,7 +12,8 @@ fn Rig.new(seed: Int) -> Rig {
 fn Rig.seek(edit self, target: Position, ticks: Size) -> List<Int> {
   List.filled_by(ticks, _ => {
     goal = Goal { now: target, ahead: target }
-    expect @servo.follow(goal, @slider.read().position, Settings {}) is none
+    expect @servo.follow(goal, @slider.read().position, Settings {}, may_show_hold_up: false)
+      is none
     @slider.advance(@servo.power)
     @servo.power
   })

@@ -17,7 +17,7 @@ pub spec fn Glide.is_on_track(self) -> Bool {
   @is_bounded() and -4500.0 <= @planned.position <= 4500.0
 }
 
-pub spec fn Glide.is_recovering(self) -> Bool { @recovery_left > 0 }
+pub spec fn Glide.is_recovering(self) -> Bool { @hold_up_recovery_left > 0 }
 
 pub spec fn Glide.distance_to(self, place: Position) -> F64 {
   (@planned.position - @along(place)).abs()
@@ -39,7 +39,7 @@ pub spec fn Glide.ticks_left(self, place: Position) -> F64 {
 
   claim 1.0 <= result <= if @is_recovering() { 780.0 } else { 769.0 }
 
-  if @is_recovering() { return 769.0 + F64(@recovery_left) }
+  if @is_recovering() { return 769.0 + F64(@hold_up_recovery_left) }
   room = @room(place)
   if room < 1.0 { 1.0 } else if room < 769.0 { room } else { 769.0 }
 }
@@ -49,7 +49,7 @@ spec fn Glide.room(self, place: Position) -> F64 { @along(place) + 444.0 - @reac
 proof fn counts_down(from: Glide, to: Glide, place: Position) {
   require from.is_bounded(), to.is_bounded(), from.direction == to.direction
   require to.reach() >= from.reach() + 0.999, from.distance_to(place) <= 320.0
-  require to.recovery_left == max(from.recovery_left - 1, 0)
+  require to.hold_up_recovery_left == max(from.hold_up_recovery_left - 1, 0)
   claim to.ticks_left(place) <= from.ticks_left(place) - 0.98
 
   prove 3.0 <= from.room(place) <= 765.0
