@@ -31,9 +31,17 @@ fn Grip.is_resisting(self) -> Bool { @is_held and not @is_touching and not @is_i
 // Where the mix was when a hold began, in case that hold comes to write.
 data Takeover { join: Target, is_touched: Bool }
 
-// While a hand only resists a return, the mix keeps its level. The slider's position isn't written,
-// since the motor has pressed it into the hand.
-type Phase = following | held(Takeover) | writing(Recorder) | keeping | out_of_room
+// What a slider is doing in a pass. `Phase.advance` has every change that a hand can make to it.
+type Phase =
+  | following          // No hand has it, and it follows the mix or a return.
+  | held(Takeover)     // It's held, and may yet begin a stretch.
+  | writing(Recorder)  // Each position is written.
+  | keeping            // A hand resists a return, so the mix keeps the level that it began from.
+  | out_of_room        // It writes no more in this pass.
+
+// What a tick writes into the draft. A slider that only resists has been pressed into the hand by
+// the motor, so `same_level` leaves its position out.
+type Write = new_stretch(join: Target) | position(is_bend: Bool) | same_level
 
 pub type Automation {
   pub readonly mix: StoredMix,
@@ -138,29 +146,14 @@ pub fn Automation.tick(edit self, is_advancing: Bool, mode: Mode, grip: Grip) ->
   is_returning = @draft.return_level(before.time) is not none
   @mix.advance()
   @watch.observe(grip)
-  @phase.notice_hold(before, grip, is_returning)
   here = Target { time: @mix.time, position: grip.position }
-  match edit @phase {
-    :following | :out_of_room => {}
-    :held(takeover) => if mode != :read and grip.is_in_control and @watch is :disturbed {
-      has_room = @mix.return_end() is some(end) and @draft.begin(takeover.join, here, end)
-      @phase = if has_room { :writing(Recorder()) } else { :out_of_room }
-    }
-    :writing(recorder) => {
-      is_bend = recorder.record(point_at(before), point_at(here)) is not none
-      has_room = @mix.return_end() is some(end) and @draft.extend(is_bend, here, end)
-      if not has_room {
-        @phase = :out_of_room
-      } else if mode != :latch and not grip.is_held {
-        @phase = :following
-      }
-    }
-    :keeping => {
-      has_room = @mix.return_end() is some(end) and @draft.keep_level(here.time, end)
-      if not has_room { @phase = :out_of_room } else if not grip.is_held { @phase = :following }
-    }
+  if @phase.advance(before, here, is_returning, mode, grip, @watch) is some(write) {
+    has_room = @mix.return_end() is some(end) and write.apply(edit @draft, here, end)
+    if not has_room { @phase = :out_of_room }
   }
 
+  // There's no return yet to look ahead to, so a latched slider rests wherever it's left.
+  if @phase is :writing(_) { return Goal { now: grip.position, ahead: grip.position } }
   Goal { now: @level(), ahead: @level_ahead() }
 }
 
@@ -172,31 +165,74 @@ fn Automation.level(self) -> Position {
 }
 
 fn Automation.level_ahead(self) -> Position {
-  // There's no return yet to look ahead to, so a latched slider rests wherever it's left.
-  if @phase is :writing(_) { return @level() }
   @draft.return_level(@mix.time + lead_ticks) else @mix.level_ahead()
 }
 
-// A hold with no touch may be a jam, so a finger that comes during one takes the slider afresh.
-fn Phase.notice_hold(edit self, before: Target, grip: Grip, is_returning: Bool) {
-  is_new = match self {
-    :following if is_returning and grip.is_resisting() => {
-      self = :keeping
-      return
-    }
-    :following => true
-    :held(takeover) => grip.is_touching and not takeover.is_touched
-    :keeping => {
-      if grip.is_in_control { self = :writing(Recorder()) }
-      return
-    }
-    :writing(_) | :out_of_room => return
+// Moves to the phase that the hand calls for, and returns what has to be written, if anything.
+fn Phase.advance(
+  edit self,
+  before: Target,  // Where the mix was in the last tick.
+  here: Target,    // Where the slider is in this one.
+  is_returning: Bool,
+  mode: Mode,
+  grip: Grip,
+  watch: PassWatch,
+) -> Write? {
+  proved require before.time < here.time
+  proved require if self is :writing(recorder) {
+    recorder.can_take(point_at(before), point_at(here))
   }
 
-  if not grip.is_held {
-    self = :following
-  } else if is_new {
-    self = :held(Takeover { join: before, is_touched: grip.is_touching })
+  // A hand that's in control again resumes writing, from the level that was kept.
+  if self is :keeping and grip.is_in_control { self = :writing(Recorder()) }
+
+  match edit self {
+    :following if not grip.is_held => none
+    :held(_) if not grip.is_held => {
+      self = :following
+      none
+    }
+    // Resistance takes back a return.
+    :following if is_returning and grip.is_resisting() => {
+      self = :keeping
+      :same_level
+    }
+    :following | :held(_) if mode != :read and grip.is_in_control and watch is :disturbed => {
+      join = @takeover(before, grip).join
+      self = :writing(Recorder())
+      :new_stretch(join)
+    }
+    :following | :held(_) => {
+      self = :held(@takeover(before, grip))
+      none
+    }
+    :writing(recorder) => {
+      is_bend = recorder.record(point_at(before), point_at(here)) is not none
+      if mode != :latch and not grip.is_held { self = :following }
+      :position(is_bend)
+    }
+    :keeping => {
+      if not grip.is_held { self = :following }
+      :same_level
+    }
+    :out_of_room => none
+  }
+}
+
+// A hold with no touch may be a jam, so a finger that comes during one takes the slider afresh.
+fn Phase.takeover(self, before: Target, grip: Grip) -> Takeover {
+  if self is :held(takeover) and (takeover.is_touched or not grip.is_touching) { return takeover }
+  Takeover { join: before, is_touched: grip.is_touching }
+}
+
+// Returns false, and writes nothing, if there's no room.
+fn Write.apply(self, edit draft: Draft, here: Target, return_end: Target) -> Bool {
+  proved require self is :new_stretch(_) or draft.points().size > 0
+
+  match self {
+    :new_stretch(join) => draft.begin(join, here, return_end)
+    :position(is_bend) => draft.extend(is_bend, here, return_end)
+    :same_level => draft.keep_level(here.time, return_end)
   }
 }
 

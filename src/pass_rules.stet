@@ -57,18 +57,32 @@ pub spec fn watches_pass(from: PassWatch, to: PassWatch, grip: Grip) -> Bool {
   }
 }
 
+// What a tick has to write, if there's room.
+spec type Due = nothing | new_stretch | position | same_level
+
+// A stretch goes on with each position, or with the same level while a hand only resists its
+// return.
+spec fn due_in(before: Automation, after: Automation, mode: Mode, grip: Grip) -> Due {
+  if before.is_writing() { return :position }
+  if before.is_keeping() {
+    return if grip.is_in_control { :position } else { :same_level }
+  }
+
+  if resists_return(before, grip) { return :same_level }
+  if may_begin(after, mode, grip) { :new_stretch } else { :nothing }
+}
+
 spec fn may_begin(after: Automation, mode: Mode, grip: Grip) -> Bool {
   mode != :read and grip.is_held and grip.is_in_control and after.watch is :disturbed
 }
 
-// Whether a stretch is under way, or a hold with no touch and no movement begins during its return.
-spec fn goes_on(before: Automation, grip: Grip) -> Bool {
-  is_resisted = before.is_following()
+// Whether a hold with no touch and no movement begins during a return.
+spec fn resists_return(before: Automation, grip: Grip) -> Bool {
+  before.is_following()
     and grip.is_held
     and not (grip.is_touching or grip.is_in_control)
     and before.draft.points().last() is some(end)
     and before.mix.time < end.target.time
-  before.is_writing() or before.is_keeping() or is_resisted
 }
 
 // Nothing is written, and no latch is set, until a hand is surely in control in a pass.
@@ -79,7 +93,9 @@ pub spec fn writes_only_for_hand(
   mode: Mode,
   grip: Grip,
 ) -> Bool {
-  goes_on(before, grip)
+  before.is_writing()
+    or before.is_keeping()
+    or resists_return(before, grip)
     or (is_advancing and may_begin(after, mode, grip))
     or (after.draft.points() == before.draft.points()
       and not after.is_writing()
@@ -102,35 +118,41 @@ pub spec fn writes_by_mode(
   if not is_advancing { return true }
   if before.is_out_of_room() { return after.is_out_of_room() and points == earlier }
 
-  is_due = goes_on(before, grip) or may_begin(after, mode, grip)
-  if not is_due {
-    return not after.is_out_of_room()
-      and after.taken_at() == (if grip.is_held { join_time(before, grip) } else { after.mix.time })
+  due = due_in(before, after, mode, grip)
+  if after.is_out_of_room() { return points == earlier and lacks_room(after, due) }
+
+  match due {
+    :nothing => after.taken_at()
+        == (if grip.is_held { join_time(before, grip) } else { after.mix.time })
       and after.was_touched() == (grip.is_held and (grip.is_touching or before.was_touched()))
-  }
-
-  if after.is_out_of_room() {
-    needed = if goes_on(before, grip) { 1 } else { 3 }
-    return points == earlier
-      and (points.size + needed > after.draft.room.size
-        or after.mix.time + after.mix.return_time > last_tick)
-  }
-
-  if goes_on(before, grip) and not before.is_writing() and not grip.is_in_control {
-    return after.is_keeping() == grip.is_held
+    :new_stretch =>
+      writes_position(after, mode, grip) and begins_stretch(before, after, join_time(before, grip))
+    :position =>
+      writes_position(after, mode, grip) and extends_stretch(before, after, grip.position)
+    :same_level => after.is_keeping() == grip.is_held
       and after.is_following() == not grip.is_held
       and keeps_level(before, after)
   }
+}
 
+// A stretch takes three points to begin and one to go on, and its return has to end in time.
+spec fn lacks_room(after: Automation, due: Due) -> Bool {
+  needed = match due {
+    :nothing => return false
+    :new_stretch => 3
+    :position | :same_level => 1
+  }
+
+  after.draft.points().size + needed > after.draft.room.size
+    or after.mix.time + after.mix.return_time > last_tick
+}
+
+// The slider's position is the latest level, and writing goes on for as long as the mode says.
+spec fn writes_position(after: Automation, mode: Mode, grip: Grip) -> Bool {
   after.is_writing() == (grip.is_held or mode == :latch)
     and (after.is_writing() or after.is_following())
     and after.taken_at() == after.mix.time
     and ends_with_return(after, grip.position)
-    and if goes_on(before, grip) {
-      extends_stretch(before, after, grip.position)
-    } else {
-      begins_stretch(before, after, join_time(before, grip))
-    }
 }
 
 // A hand took the slider just before its hold began, or just before it first touched in that hold.
