@@ -5,7 +5,7 @@ import ./draft { Draft, Written, splice }
 import ./mix { is_in_order }
 import ./pass_rules { keeps_pass, plays_mix, watches_pass, writes_by_mode, writes_only_for_hand }
 import ./pass_watch { PassWatch }
-import ./recorder { Point, Recorder }
+import ./recorder { Point, Recorder, is_straight }
 import ./retime { RateChange, retime_targets }
 import ./settings { Settings }
 import ./stored { StoredMix }
@@ -74,8 +74,10 @@ pub spec fn Automation.was_touched(self) -> Bool {
 }
 
 // Each position on the line that's being written, or none in a stretch's first tick.
-pub spec fn Automation.stroke(self) -> [Point] {
-  if @phase is :writing(recorder) { recorder.stroke } else { [] }
+pub spec fn Automation.stroke(self) -> [Point] { @phase.stroke() }
+
+spec fn Phase.stroke(self) -> [Point] {
+  if self is :writing(recorder) { recorder.stroke } else { [] }
 }
 
 pub fn Automation.new(take targets: List<Target>, time: Tick, settings: Settings) -> Automation {
@@ -181,6 +183,11 @@ fn Phase.advance(
   proved require before.time < here.time
   proved require if self is :writing(recorder) {
     recorder.can_take(point_at(before), point_at(here))
+  }
+
+  // The recorder may be gone by the end, and it's slow to prove this again without it.
+  claim if result == :position(is_bend: false) {
+    is_straight((old self).stroke() + [point_at(here)])
   }
 
   // A hand that's in control again resumes writing, from the level that was kept.

@@ -3,6 +3,7 @@
 import ./automation { Automation, Grip, Mode }
 import ./draft { Written }
 import ./hand { Hand }
+import ./hold_up { shows_hold_up }
 import ./pass_rules { keeps_pass }
 import ./recorder { HandEdit, Point, Recorder }
 import ./retime { RateChange }
@@ -13,7 +14,7 @@ import ./servo { Servo }
 import ./settings { Settings }
 import ./stretches { is_spliced }
 import ./track { Goal, Target, Track }
-import ./units { Position, Power, Reading, Tick, jitter, last_tick }
+import ./units { Position, Power, Reading, Tick, last_tick }
 
 // What comes of one tick, for one slider.
 pub data Response {
@@ -59,6 +60,16 @@ pub spec fn Channel.is_in_step(self, playhead: Tick, is_playing: Bool, settings:
     and (is_playing or stored.is_stopped())
     and stored.mix.return_time == settings.return_time
     and stored.draft.room.size == settings.room
+}
+
+// Whether there's time left for a pass that moves on, and nothing under way in one that doesn't.
+spec fn Channel.can_run_pass(self, is_advancing: Bool) -> Bool {
+  stored = @automation else return true
+  if is_advancing {
+    stored.mix.time < last_tick
+  } else {
+    not (stored.is_writing() or stored.is_keeping())
+  }
 }
 
 pub spec fn Channel.differs_only_in_mix(self, before: Channel) -> Bool {
@@ -195,12 +206,11 @@ pub fn Channel.tick(
   settings: Settings,
 ) -> Response {
   require now > 0
-  proved require @is_at(now - 1)
-  proved require if is_advancing and @automation is some(stored) { stored.mix.time < last_tick }
-  proved require is_advancing or not (@is_writing() or @is_keeping())
+  proved require @is_at(now - 1) and @can_run_pass(is_advancing)
   claim @is_at(now)
   claim never panics
   claim result.power == @servo.power
+  claim @stored_mix() == (old self).stored_mix() and @earlier_mix() == (old self).earlier_mix()
   claim rules.uses_inputs(old self, self, reading, now)
   claim rules.obeys_touch(self, result, reading.capacitance >= settings.touch_capacitance)
   claim rules.gives_back(old self, self, reading, settings)
@@ -217,31 +227,13 @@ pub fn Channel.tick(
   claim if result.hand_edit is some(made) { made.time == now - 1 }
 
   // The track keeps up with the clock even while it's overridden, so it never has to catch up.
-  var goal = @track.goal(now)
-  previous = @position
-  @position = @filter.add(reading.position)
-  is_recording = @recorder.is_recording()
-  @hand.sense_touch(reading.capacitance, @position else reading.position, is_recording, settings)
-  moved_from = if @position is some(position) {
-    shows_hold_up = may_show_hold_up and previous is some(from) and (position - from).abs() > jitter
-    @hand.sense_movement(position, @servo.power, shows_hold_up)
-  } else {
-    none
-  }
+  streamed = @track.goal(now)
 
-  gesture_from = if is_recording {
-    previous else panic("a gesture has an earlier position")
-  } else {
-    moved_from
-  }
-
-  if edit @automation is some(stored) {
-    grip = grip_of(@hand, @position else reading.position, has_gesture: gesture_from is not none)
-    goal = stored.tick(is_advancing, @mode, grip)
-  }
-
-  @target = goal?.now
-  @target_ahead = proof_only(goal?.ahead)
+  // Sensing comes first, since it judges the reading by the last tick's power and gesture. The pass
+  // then has to see the hand before the motor does, since a slider that's writing is its own goal.
+  gesture_from = @sense(reading, may_show_hold_up, settings)
+  goal = @run_pass(is_advancing, reading, has_gesture: gesture_from is not none) else streamed
+  (@target, @target_ahead) = (goal?.now, proof_only(goal?.ahead))
   prove if @is_writing() {
     @hand.coast.is_over and @target == @position and (@hand.has_slider() or @servo.is_idle())
   }
@@ -249,7 +241,6 @@ pub fn Channel.tick(
   position = @position else return Response {}
 
   if gesture_from is some(from) {
-    @servo.rest(position)
     before = Point { time: now - 1, position: from }
     Response { hand_edit: @record(before, Point { time: now, position }) }
   } else {
@@ -258,23 +249,59 @@ pub fn Channel.tick(
   }
 }
 
-fn grip_of(hand: Hand, position: Position, has_gesture: Bool) -> Grip {
-  Grip {
-    position,
-    is_held: hand.has_slider(),
-    is_touching: hand.is_touching,
-    is_in_control: has_gesture or (hand.is_touching and hand.coast.is_over),
-    is_moving: hand.is_moving,
+// Takes in a reading. If this tick is part of a gesture, it returns where the hand came from.
+fn Channel.sense(
+  edit self,
+  reading: Reading,
+  may_show_hold_up: Bool,
+  settings: Settings,
+) -> Position? {
+  (previous, is_recording) = (@position, @recorder.is_recording())
+  @position = @filter.add(reading.position)
+
+  // A touch changes what counts as a movement, so it's sensed first.
+  @hand.sense_touch(reading.capacitance, @position else reading.position, is_recording, settings)
+  left_anchor = if @position is some(position) {
+    has_hold_up = may_show_hold_up and shows_hold_up(previous, position)
+    @hand.sense_movement(position, @servo.power, has_hold_up)
+  } else {
+    none
   }
+
+  // A gesture starts from the anchor that a hand has left, and then takes in every position.
+  if is_recording { previous } else { left_anchor }
 }
 
+// Lets any pass write, and returns where a stored mix has the slider, or none if there isn't one.
+// It's inline because the call would slow a tick by some 5%.
+inline fn Channel.run_pass(
+  edit self,
+  is_advancing: Bool,
+  reading: Reading,
+  has_gesture: Bool,
+) -> Goal? {
+  proved require @can_run_pass(is_advancing)
+
+  edit stored = @automation else return none
+  stored.tick(is_advancing, @mode, Grip {
+    position: @position else reading.position,
+    is_held: @hand.has_slider(),
+    is_touching: @hand.is_touching,
+    is_in_control: has_gesture or (@hand.is_touching and @hand.coast.is_over),
+    is_moving: @hand.is_moving,
+  })
+}
+
+// Spends a tick of a gesture with the motor off. The gesture ends once the hand has let go.
 fn Channel.record(edit self, before: Point, point: Point) -> HandEdit? {
   proved require @servo.power == 0 and @hand.coast.is_over and @position is not none
   proved require @recorder.can_take(before, point)
 
+  @servo.rest(point.position)
   if @hand.has_slider() { @recorder.record(before, point) } else { @recorder.finish(before) }
 }
 
+// Powers the slider toward its goal, unless it's held. A pass sees any resistance in the next tick.
 fn Channel.drive(
   edit self,
   goal: Goal?,
@@ -285,6 +312,15 @@ fn Channel.drive(
   proved require not @recorder.is_recording() and @position == position
   claim if (old @hand).has_slider() or ((old @servo).is_idle() and goal?.now == position) {
     @servo.is_idle() and identical(@hand, old @hand)
+  }
+
+  // These make the proof of `tick` quicker, which each program that imports this has to wait for.
+  claim @hand.hold_left == old @hand.hold_left
+    or (not (old @hand).has_slider() and rules.gives_way(old self, self))
+
+  claim rules.lands(old @servo, @servo, position)
+  claim if goal?.now == goal?.ahead and not may_show_hold_up {
+    rules.nears_rest(old @servo, @servo, position)
   }
 
   if goal is some(wanted) and not @hand.has_slider() {

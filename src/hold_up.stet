@@ -7,6 +7,8 @@
 // 4. A gliding slider then has to `recover_from_hold_up`, in glide.stet. For a coasting one, the
 //    span `has_hold_up` and can't show that it has stopped slowing, in coast.stet.
 
+import ./units { Position, jitter }
+
 // The unseen travel takes up to this many ticks to come through the position filter.
 const max_delay = 3
 type Delay = Int where 0 <= it <= max_delay
@@ -23,4 +25,9 @@ pub fn HoldUp.tick(edit self) -> Bool {
   if @ticks_left == 0 { return false }
   @ticks_left -= 1
   true
+}
+
+// This is for a coasting slider. A glide compares the position with the one that it expected.
+pub fn shows_hold_up(previous: Position?, position: Position) -> Bool {
+  previous is some(from) and (position - from).abs() > jitter
 }

@@ -74,7 +74,7 @@ pub spec fn gives_back(
 
 // A resisted move, or its landing, ends, and the slider is left alone for longer with each one in a
 // row.
-spec fn gives_way(before: Channel, after: Channel) -> Bool {
+pub spec fn gives_way(before: Channel, after: Channel) -> Bool {
   not before.servo.is_idle()
     and after.servo.is_idle()
     and after.hand.hold_left == [500, 1000, 2000, 4000][before.servo.setbacks]
