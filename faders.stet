@@ -9,11 +9,11 @@ import ./src/automation { Automation }
 import ./src/channel { Channel }
 import ./src/friction
 import ./src/hold_up { HoldUp }
-import ./src/mix { is_extended, is_in_order, is_on_mix, is_too_early }
 import ./src/recorder
 import ./src/retime { RateChange }
-import ./src/rules { keeps_rules }
 import ./src/settings
+import ./src/spec/mix { is_extended, is_in_order, is_on_mix, is_too_early }
+import ./src/spec/rules { keeps_rules }
 import ./src/stored { check_order }
 import ./src/track
 import ./src/units { last_tick }

@@ -2,12 +2,13 @@
 // it can be in, and is proved to return true. A session holds each tick's readings.
 
 import ./faders { Driver, Position, Reading, SliderIndex, slider_count }
-import ./src/mix { level_at, stands_at }
-import ./src/physics {
-  Course, is_coasting, is_left_at, is_renewed_in_time, is_seen_to_stop, is_unmoved, is_watched,
-  keeps_watching, sees_stop, stays_unmoved, stops_or_slows,
+import ./src/proofs/anchors {
+  is_left_at, is_renewed_in_time, is_seen_to_stop, keeps_watching, sees_stop,
 }
-import ./src/rules { lands, nears_rest }
+import ./src/proofs/coasting { Course, is_coasting, is_watched, stops_or_slows }
+import ./src/proofs/unmoved { is_unmoved, stays_unmoved }
+import ./src/spec/mix { level_at, stands_at }
+import ./src/spec/rules { lands, nears_rest }
 import ./src/units { last_tick }
 
 // However long a slider coasts once its power is cut, it makes no edit.

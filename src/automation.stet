@@ -2,14 +2,16 @@
 // mix itself isn't changed until the pass ends.
 
 import ./draft { Draft, Written, splice }
-import ./mix { is_in_order }
-import ./pass_rules { keeps_pass, plays_mix, watches_pass, writes_by_mode, writes_only_for_hand }
 import ./pass_watch { PassWatch }
 import ./recorder { Point, Recorder, is_straight }
 import ./retime { RateChange, retime_targets }
 import ./settings { Settings }
+import ./spec/mix { is_in_order }
+import ./spec/pass_rules {
+  keeps_pass, plays_mix, watches_pass, writes_by_mode, writes_only_for_hand,
+}
+import ./spec/stretches { drafted_level, is_draft_of, is_taken_from }
 import ./stored { StoredMix }
-import ./stretches { drafted_level, is_draft_of, is_taken_from }
 import ./track { Goal, Target, lead_ticks }
 import ./units { Position, Tick, last_tick }
 

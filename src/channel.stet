@@ -4,15 +4,15 @@ import ./automation { Automation, Grip, Mode }
 import ./draft { Written }
 import ./hand { Hand }
 import ./hold_up { shows_hold_up }
-import ./pass_rules { keeps_pass }
 import ./recorder { HandEdit, Point, Recorder }
 import ./retime { RateChange }
-import ./retime_rules { is_retimed }
-import ./rules
 import ./sensors { PositionFilter, is_filtered }
 import ./servo { Servo }
 import ./settings { Settings }
-import ./stretches { is_spliced }
+import ./spec/pass_rules { keeps_pass }
+import ./spec/retime_rules { is_retimed }
+import ./spec/rules
+import ./spec/stretches { is_spliced }
 import ./track { Goal, Target, Track }
 import ./units { Position, Power, Reading, Tick, last_tick }
 

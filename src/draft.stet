@@ -4,8 +4,10 @@
 
 part proofs/draft
 
-import ./mix { has_passed, is_in_order, level_at, level_between, level_is_on_line, passed_count }
-import ./stretches {
+import ./spec/mix {
+  has_passed, is_in_order, level_at, level_between, level_is_on_line, passed_count,
+}
+import ./spec/stretches {
   ending, ends_with_stretch, is_draft_of, is_kept_or_written, is_on_written_line, is_spliced,
   is_taken_from, kept_count,
 }

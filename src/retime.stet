@@ -1,7 +1,7 @@
 // Moves times from one frame rate to another, so that each stays on its picture.
 
-import ./mix { is_in_order }
-import ./retime_rules { is_crowded_out, is_moved, is_old_line, is_old_target, is_retimed }
+import ./spec/mix { is_in_order }
+import ./spec/retime_rules { is_crowded_out, is_moved, is_old_line, is_old_target, is_retimed }
 import ./track { Target }
 import ./units { Tick, last_tick }
 

@@ -5,8 +5,8 @@ part proofs/servo
 import ./friction { Friction, Push, friction_limit, is_plausible, learn, notice_speed }
 import ./glide { Direction, Glide }
 import ./hand { Setbacks, max_setbacks }
-import ./rules { is_gentle, lands, nears_rest }
 import ./settings { Settings, Tolerance }
+import ./spec/rules { is_gentle, lands, nears_rest }
 import ./track { Goal }
 import ./units { Position, Power, jitter, max_power, max_power_rise, position_noise }
 

@@ -1,7 +1,7 @@
 // A mix that's kept, and read at the playhead. Only placing the playhead searches it.
 
-import ./mix { is_in_order, is_on_mix, level_at }
 import ./settings { ReturnTime }
+import ./spec/mix { is_in_order, is_on_mix, level_at }
 import ./track { OutOfOrder, Target, lead_ticks, position_at }
 import ./units { Position, Tick, last_tick }
 

@@ -1,6 +1,6 @@
 // One slider's part of the mix: timed targets, joined by straight lines.
 
-import ./mix {
+import ./spec/mix {
   is_extended, is_in_order, is_on_mix, is_too_early, level_at, level_between, level_is_on_line,
 }
 import ./units { Position, Tick }

@@ -1,7 +1,7 @@
 // What a retime may do to a mix, for the claims. None of this runs.
 
-import ./retime { RateChange }
-import ./track { Target }
+import ../retime { RateChange }
+import ../track { Target }
 
 pub spec fn is_retimed(before: [Target], after: [Target], change: RateChange) -> Bool {
   opaque

@@ -1,11 +1,11 @@
 // The rules that a pass is proved to keep, for one slider's stored mix. None of this runs.
 
-import ./automation { Automation, Grip, Mode }
+import ../automation { Automation, Grip, Mode }
+import ../pass_watch { PassWatch }
+import ../recorder { Point, is_straight }
+import ../units { Position, last_tick }
 import ./mix { is_on_mix, level_at }
-import ./pass_watch { PassWatch }
-import ./recorder { Point, is_straight }
 import ./stretches { drafted_level, is_spliced }
-import ./units { Position, last_tick }
 
 // A tick leaves the mix alone. The slider follows that, or the return that has been written over
 // it.

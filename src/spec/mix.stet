@@ -1,7 +1,7 @@
 // What a list of targets means, for the claims. None of this runs.
 
-import ./track { Target }
-import ./units { Position }
+import ../track { Target }
+import ../units { Position }
 
 pub spec fn is_in_order(targets: [Target]) -> Bool {
   every later in 0..targets.size {
@@ -96,9 +96,4 @@ pub spec fn stands_at(targets: [Target], position: Position, from: Int, to: Int)
       if is_on_mix(targets, time, other) { other == position }
     }
   }
-}
-
-pub proof fn ended_mix_stands_still(targets: [Target], last: Target, until: Int) {
-  require targets.last() == last
-  claim stands_at(targets, last.position, last.time, until)
 }

@@ -1,15 +1,15 @@
 // The rules that each tick is proved to keep, for one slider. None of this runs.
 
-import ./automation { Grip }
-import ./channel { Channel, Response }
-import ./coast { Coast }
+import ../automation { Grip }
+import ../channel { Channel, Response }
+import ../coast { Coast }
+import ../recorder { Point, is_straight }
+import ../sensors { is_filtered }
+import ../servo { Servo }
+import ../settings { Settings }
+import ../units { Position, Reading, Tick }
 import ./mix { is_on_mix }
 import ./pass_rules { plays_mix, watches_pass, writes_by_mode }
-import ./recorder { Point, is_straight }
-import ./sensors { is_filtered }
-import ./servo { Servo }
-import ./settings { Settings }
-import ./units { Position, Reading, Tick }
 
 pub spec fn keeps_rules(
   before: Channel,

@@ -1,8 +1,8 @@
 // What a pass's written points mean, for the claims. None of this runs.
 
-import ./draft { Written }
+import ../draft { Written }
+import ../track { Target }
 import ./mix { level_at, level_between }
-import ./track { Target }
 
 // Whether the points are in order, and make whole stretches that leave this mix and come back to
 // it.
