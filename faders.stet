@@ -5,6 +5,8 @@ pub module
 
 must only panic explicitly
 
+part src/spec/driver
+
 import ./src/automation { Automation }
 import ./src/channel { Channel }
 import ./src/friction
@@ -77,6 +79,58 @@ pub fn Driver.new(chosen: Settings = Settings {}) -> Driver {
   Driver { settings: chosen, channels: [Channel(); slider_count] }
 }
 
+// Services every slider. Apply each response's power to its motor at once.
+pub fn Driver.tick(edit self, readings: [Reading; slider_count]) -> [Response; slider_count] {
+  spec is_advancing = old @is_playing and old @playhead < last_tick
+  claim @is_playing == old @is_playing and @playhead == old @playhead + Int(is_advancing)
+  claim every slider in 0..slider_count { @has_same_mixes(old self, slider) }
+  claim @hold_up.ticks_left == max(old @hold_up.ticks_left - 1, 0)
+  claim every slider in 0..slider_count {
+    spec before = (old @channels)[slider]
+    spec after = @channels[slider]
+    keeps_rules(
+      before,
+      after,
+      @now,
+      is_advancing,
+      old @hold_up.ticks_left > 0,
+      readings[slider],
+      @settings,
+      result[slider],
+    )
+  }
+
+  claim every slider in 0..slider_count {
+    (@stored_mix(slider) is not none or is_on_mix(@targets(slider), @now, @mix_position(slider)))
+      and @position(slider) == @channels[slider].position
+      and @is_held(slider) == (@channels[slider].hand.hold_left > 0)
+  }
+
+  // Each tick has its own time for edits, so a slider's edits have strictly increasing times.
+  claim @now == old @now + 1
+  claim every response in result {
+    if response.hand_edit is some(made) { made.time == old @now }
+  }
+
+  claim never allocates
+  claim never frees
+  claim never panics except [clock_ran_out]
+  claim terminates
+
+  @now = Tick.of(@now + 1) else clock_ran_out()
+  is_advancing = @is_playing and @playhead < last_tick
+  if is_advancing { @playhead += 1 }
+  may_show_hold_up = @hold_up.tick()
+
+  var responses = [Response {}; slider_count]
+  for slider in 0..slider_count {
+    responses[slider] =
+      @channels[slider].tick(@now, is_advancing, may_show_hold_up, readings[slider], @settings)
+  }
+
+  responses
+}
+
 // Adds a target to the end of a slider's streamed mix. This may allocate.
 pub fn Driver.add_target(edit self, slider: SliderIndex, target: Target) fails OutOfOrder {
   claim fails == is_too_early((old self).targets(slider), target)
@@ -96,19 +150,6 @@ pub fn Driver.clear_targets(edit self, slider: SliderIndex) {
   claim @differs_only_in_mix(old self, slider)
 
   @channels[slider].track.clear()
-}
-
-pub spec fn Driver.targets(self, slider: SliderIndex) -> [Target] {
-  @channels[slider].track.targets
-}
-
-spec fn Driver.differs_only_in_mix(self, before: Driver, slider: SliderIndex) -> Bool {
-  (@now, @playhead, @is_playing) == (before.now, before.playhead, before.is_playing)
-    and @hold_up == before.hold_up
-    and @channels[slider].differs_only_in_mix(before.channels[slider])
-    and every other in 0..slider_count {
-      other == slider or identical(@channels[other], before.channels[other])
-    }
 }
 
 // Stores a mix for a slider, timed from the scene's start. It overrides any streamed targets.
@@ -283,110 +324,6 @@ pub fn Driver.retime(edit self, old_rate: FrameRate, new_rate: FrameRate) fails 
   }
 }
 
-spec fn Driver.would_outlast_time(self, change: RateChange) -> Bool {
-  change.scale(@playhead) > last_tick
-    or any channel in @channels { channel.would_outlast_time(change) }
-}
-
-fn Driver.forfeit_undo(edit self) {
-  claim (@playhead, @is_playing) == (old @playhead, old @is_playing)
-  claim @differs_only_in_automation(old self)
-  claim every slider in 0..slider_count {
-    @stored_mix(slider) == (old self).stored_mix(slider) and @earlier_mix(slider) is none
-  }
-
-  for edit channel in @channels { channel.forfeit_undo() }
-}
-
-// Whether any slider has written in this pass.
-internal fn Driver.has_written(self) -> Bool {
-  claim result == any channel in @channels { not channel.written().is_empty() }
-
-  @channels.any(channel => channel.automation is some(stored) and stored.has_written())
-}
-
-// What an undo would give a slider, or none if it would leave it alone.
-pub spec fn Driver.earlier_mix(self, slider: SliderIndex) -> [Target]? {
-  @channels[slider].earlier_mix()
-}
-
-pub spec fn Driver.can_undo(self) -> Bool {
-  any slider in 0..slider_count { @earlier_mix(slider) is not none }
-}
-
-spec fn Driver.has_same_mixes(self, before: Driver, slider: SliderIndex) -> Bool {
-  @stored_mix(slider) == before.stored_mix(slider)
-    and @earlier_mix(slider) == before.earlier_mix(slider)
-}
-
-spec fn Driver.differs_only_in_automation(self, before: Driver) -> Bool {
-  @now == before.now and every slider in 0..slider_count {
-    @channels[slider].differs_only_in_automation(before.channels[slider])
-  }
-}
-
-spec fn Driver.differs_only_in_stored_mix(self, before: Driver, slider: SliderIndex) -> Bool {
-  (@playhead, @is_playing) == (before.playhead, before.is_playing)
-    and @differs_only_in_automation(before)
-    and every other in 0..slider_count {
-      other == slider or @stored_mix(other) == before.stored_mix(other)
-    }
-}
-
-// Services every slider. Apply each response's power to its motor at once.
-pub fn Driver.tick(edit self, readings: [Reading; slider_count]) -> [Response; slider_count] {
-  spec is_advancing = old @is_playing and old @playhead < last_tick
-  claim @is_playing == old @is_playing and @playhead == old @playhead + Int(is_advancing)
-  claim every slider in 0..slider_count { @has_same_mixes(old self, slider) }
-  claim @hold_up.ticks_left == max(old @hold_up.ticks_left - 1, 0)
-  claim every slider in 0..slider_count {
-    spec before = (old @channels)[slider]
-    spec after = @channels[slider]
-    keeps_rules(
-      before,
-      after,
-      @now,
-      is_advancing,
-      old @hold_up.ticks_left > 0,
-      readings[slider],
-      @settings,
-      result[slider],
-    )
-  }
-
-  claim every slider in 0..slider_count {
-    (@stored_mix(slider) is not none or is_on_mix(@targets(slider), @now, @mix_position(slider)))
-      and @position(slider) == @channels[slider].position
-      and @is_held(slider) == (@channels[slider].hand.hold_left > 0)
-  }
-
-  // Each tick has its own time for edits, so a slider's edits have strictly increasing times.
-  claim @now == old @now + 1
-  claim every response in result {
-    if response.hand_edit is some(made) { made.time == old @now }
-  }
-
-  claim never allocates
-  claim never frees
-  claim never panics except [clock_ran_out]
-  claim terminates
-
-  @now = Tick.of(@now + 1) else clock_ran_out()
-  is_advancing = @is_playing and @playhead < last_tick
-  if is_advancing { @playhead += 1 }
-  may_show_hold_up = @hold_up.tick()
-
-  var responses = [Response {}; slider_count]
-  for slider in 0..slider_count {
-    responses[slider] =
-      @channels[slider].tick(@now, is_advancing, may_show_hold_up, readings[slider], @settings)
-  }
-
-  responses
-}
-
-fn clock_ran_out() -> never { panic("the clock has run for 9,000 years") }
-
 // Where a slider is, with spikes filtered out. This is none until the third tick.
 pub fn Driver.position(self, slider: SliderIndex) -> Position? { @channels[slider].position }
 
@@ -406,15 +343,21 @@ pub fn Driver.learned_friction(self, slider: SliderIndex) -> Friction? {
   @channels[slider].servo.friction
 }
 
-// The rest are for the proofs in proved.stet.
-internal spec fn Driver.channel(self, slider: SliderIndex) -> Channel { @channels[slider] }
+fn Driver.forfeit_undo(edit self) {
+  claim (@playhead, @is_playing) == (old @playhead, old @is_playing)
+  claim @differs_only_in_automation(old self)
+  claim every slider in 0..slider_count {
+    @stored_mix(slider) == (old self).stored_mix(slider) and @earlier_mix(slider) is none
+  }
 
-internal spec fn Driver.hold_up_ticks_left(self) -> Int { @hold_up.ticks_left }
-
-internal fn Driver.is_touched(self, slider: SliderIndex) -> Bool {
-  @channels[slider].hand.is_touching
+  for edit channel in @channels { channel.forfeit_undo() }
 }
 
-internal fn Driver.may_be_moved_by_motor(self, slider: SliderIndex) -> Bool {
-  @channels[slider].servo.power != 0 or not @channels[slider].hand.coast.is_over
+// Whether any slider has written in this pass.
+internal fn Driver.has_written(self) -> Bool {
+  claim result == any channel in @channels { not channel.written().is_empty() }
+
+  @channels.any(channel => channel.automation is some(stored) and stored.has_written())
 }
+
+fn clock_ran_out() -> never { panic("the clock has run for 9,000 years") }

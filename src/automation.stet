@@ -1,6 +1,8 @@
 // One slider's stored mix, and what a pass writes into it. A tick only writes to the draft, and the
 // mix itself isn't changed until the pass ends.
 
+part spec/automation
+
 import ./draft { Draft, Written, splice }
 import ./pass_watch { PassWatch }
 import ./recorder { Point, Recorder, is_straight }
@@ -56,81 +58,12 @@ pub type Automation {
   claim @phase.is_at(@mix.targets, @draft.points(), @mix.time, @mix.return_time)
   claim if @earlier is some(earlier) { earlier.return_time == @mix.return_time }
 
-pub spec fn Automation.is_writing(self) -> Bool { @phase is :writing(_) }
-
-pub spec fn Automation.is_keeping(self) -> Bool { @phase is :keeping }
-
-pub spec fn Automation.is_following(self) -> Bool { @phase is :following }
-
-pub spec fn Automation.is_stopped(self) -> Bool {
-  @draft.points().is_empty() and @phase is :following | :out_of_room
-}
-
-// When the hold began, if it's one that may yet write, and otherwise the playhead.
-pub spec fn Automation.taken_at(self) -> Int {
-  if @phase is :held(takeover) { takeover.join.time } else { @mix.time }
-}
-
-pub spec fn Automation.was_touched(self) -> Bool {
-  @phase is :held(takeover) and takeover.is_touched
-}
-
-// Each position on the line that's being written, or none in a stretch's first tick.
-pub spec fn Automation.stroke(self) -> [Point] { @phase.stroke() }
-
-spec fn Phase.stroke(self) -> [Point] {
-  if self is :writing(recorder) { recorder.stroke } else { [] }
-}
-
 pub fn Automation.new(take targets: List<Target>, time: Tick, settings: Settings) -> Automation {
   proved require targets.size > 0 and is_in_order(targets)
   claim result.mix.targets == targets and result.earlier is none
 
   Automation { mix: StoredMix(targets, time, settings.return_time), draft: Draft(settings.room) }
 }
-
-pub fn Automation.locate(edit self, time: Tick) {
-  proved require @is_stopped()
-
-  @mix.locate(time)
-}
-
-pub fn Automation.retime(edit self, change: RateChange, playhead: Tick) {
-  proved require @is_stopped() and change.fits(@mix.targets)
-
-  @forfeit_undo()
-  @mix = StoredMix(retime_targets(@mix.targets, change), playhead, @mix.return_time)
-}
-
-pub fn Automation.begin_pass(edit self) { (@watch, @phase) = (:starting, :following) }
-
-pub fn Automation.has_written(self) -> Bool { not @draft.points().is_empty() }
-
-pub fn Automation.is_out_of_room(self) -> Bool { @phase is :out_of_room }
-
-// If only other sliders wrote in this pass, an undo will leave this one alone.
-pub fn Automation.end_pass(edit self, has_any_written: Bool) {
-  proved require has_any_written or not @has_written()
-  claim keeps_pass(old self, self, has_any_written)
-
-  if not @is_out_of_room() { @phase = :following }
-  if has_any_written { @forfeit_undo() }
-  if not @has_written() { return }
-
-  spliced = StoredMix(splice(@mix.targets, @draft.points()), @mix.time, @mix.return_time)
-  @earlier = replace(edit @mix, spliced)
-  @draft.clear()
-}
-
-pub fn Automation.undo(edit self) {
-  proved require @is_stopped()
-
-  var earlier = @earlier.take() else return
-  earlier.locate(@mix.time)
-  @mix = earlier
-}
-
-pub fn Automation.forfeit_undo(edit self) { @earlier = none }
 
 // Returns where the slider should be, after moving on by a millisecond if the playhead has.
 pub fn Automation.tick(edit self, is_advancing: Bool, mode: Mode, grip: Grip) -> Goal {
@@ -159,17 +92,6 @@ pub fn Automation.tick(edit self, is_advancing: Bool, mode: Mode, grip: Grip) ->
   // There's no return yet to look ahead to, so a latched slider rests wherever it's left.
   if @phase is :writing(_) { return Goal { now: grip.position, ahead: grip.position } }
   Goal { now: @level(), ahead: @level_ahead() }
-}
-
-// The mix at the playhead, as this pass has left it so far.
-fn Automation.level(self) -> Position {
-  claim result == drafted_level(@mix.targets, @draft.points(), @mix.time)
-
-  @draft.return_level(@mix.time) else @mix.level()
-}
-
-fn Automation.level_ahead(self) -> Position {
-  @draft.return_level(@mix.time + lead_ticks) else @mix.level_ahead()
 }
 
 // Moves to the phase that the hand calls for, and returns what has to be written, if anything.
@@ -234,6 +156,8 @@ fn Phase.takeover(self, before: Target, grip: Grip) -> Takeover {
   Takeover { join: before, is_touched: grip.is_touching }
 }
 
+fn point_at(target: Target) -> Point { Point { time: target.time, position: target.position } }
+
 // Returns false, and writes nothing, if there's no room.
 fn Write.apply(self, edit draft: Draft, here: Target, return_end: Target) -> Bool {
   proved require self is :new_stretch(_) or draft.points().size > 0
@@ -245,36 +169,56 @@ fn Write.apply(self, edit draft: Draft, here: Target, return_end: Target) -> Boo
   }
 }
 
-fn point_at(target: Target) -> Point { Point { time: target.time, position: target.position } }
+// The mix at the playhead, as this pass has left it so far.
+fn Automation.level(self) -> Position {
+  claim result == drafted_level(@mix.targets, @draft.points(), @mix.time)
 
-// Whether a pass can be in this phase, with these points written by this time.
-spec fn Phase.is_at(
-  self,
-  targets: [Target],
-  points: [Written],
-  time: Int,
-  return_time: Int,
-) -> Bool {
-  if points.size == 0 {
-    return match self {
-      :following | :out_of_room => true
-      :held(takeover) => takeover.join.time <= time and is_taken_from(targets, takeover.join)
-      :writing(_) | :keeping => false
-    }
-  }
-
-  if points.size < 3 { return false }
-  (corner, latest) = (points[points.size - 3].target, points[points.size - 2].target)
-  latest.time <= time
-    and points[points.size - 1].target.time == latest.time + return_time
-    and match self {
-      :following | :out_of_room => true
-      :held(takeover) => latest.time <= takeover.join.time <= time
-        and takeover.join.position == drafted_level(targets, points, takeover.join.time)
-      :keeping => latest.time == time
-      :writing(recorder) => latest.time == time
-        and (recorder.stroke.is_empty()
-          or (recorder.stroke[0] == point_at(corner)
-            and recorder.stroke.last() == point_at(latest)))
-    }
+  @draft.return_level(@mix.time) else @mix.level()
 }
+
+fn Automation.level_ahead(self) -> Position {
+  @draft.return_level(@mix.time + lead_ticks) else @mix.level_ahead()
+}
+
+pub fn Automation.locate(edit self, time: Tick) {
+  proved require @is_stopped()
+
+  @mix.locate(time)
+}
+
+pub fn Automation.retime(edit self, change: RateChange, playhead: Tick) {
+  proved require @is_stopped() and change.fits(@mix.targets)
+
+  @forfeit_undo()
+  @mix = StoredMix(retime_targets(@mix.targets, change), playhead, @mix.return_time)
+}
+
+pub fn Automation.begin_pass(edit self) { (@watch, @phase) = (:starting, :following) }
+
+pub fn Automation.has_written(self) -> Bool { not @draft.points().is_empty() }
+
+pub fn Automation.is_out_of_room(self) -> Bool { @phase is :out_of_room }
+
+// If only other sliders wrote in this pass, an undo will leave this one alone.
+pub fn Automation.end_pass(edit self, has_any_written: Bool) {
+  proved require has_any_written or not @has_written()
+  claim keeps_pass(old self, self, has_any_written)
+
+  if not @is_out_of_room() { @phase = :following }
+  if has_any_written { @forfeit_undo() }
+  if not @has_written() { return }
+
+  spliced = StoredMix(splice(@mix.targets, @draft.points()), @mix.time, @mix.return_time)
+  @earlier = replace(edit @mix, spliced)
+  @draft.clear()
+}
+
+pub fn Automation.undo(edit self) {
+  proved require @is_stopped()
+
+  var earlier = @earlier.take() else return
+  earlier.locate(@mix.time)
+  @mix = earlier
+}
+
+pub fn Automation.forfeit_undo(edit self) { @earlier = none }
