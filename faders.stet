@@ -240,7 +240,8 @@ pub fn Driver.stop(edit self) {
 
     // This one is kept for importers too.
     invariant every done in 0..slider {
-      @channels[done].has_ended_pass(old @channels[done], has_written)
+      @channels[done].has_kept_pass(old @channels[done], has_written)
+        and @channels[done].is_stopped_from(old @channels[done], @playhead, @settings)
     }
 
     @channels[slider].end_pass(has_written)
@@ -258,10 +259,10 @@ pub fn Driver.locate(edit self, time: Tick) {
   was_playing = @is_playing
   @stop()
   @playhead = time
-  @hold_up.report()
   for edit channel in @channels { channel.locate(time) }
 
   if was_playing { @play() }
+  @hold_up.report()
 }
 
 // Takes back the latest pass that wrote anything, on all sliders.
@@ -317,7 +318,8 @@ pub fn Driver.retime(edit self, old_rate: FrameRate, new_rate: FrameRate) fails 
     }
 
     invariant every done in 0..slider {
-      @channels[done].has_been_retimed(old @channels[done], change, playhead, @settings)
+      @channels[done].has_retimed_mix(old @channels[done], change)
+        and @channels[done].is_stopped_from(old @channels[done], @playhead, @settings)
     }
 
     @channels[slider].retime(change, playhead)

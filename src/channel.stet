@@ -11,7 +11,6 @@ import ./retime { RateChange }
 import ./sensors { PositionFilter, is_filtered }
 import ./servo { Servo }
 import ./settings { Settings }
-import ./spec/pass_rules { keeps_pass }
 import ./spec/retime_rules { is_retimed }
 import ./spec/rules
 import ./spec/stretches { is_spliced }
@@ -186,7 +185,13 @@ pub fn Channel.stored_mix(self) -> [Target]? {
 pub fn Channel.end_pass(edit self, has_any_written: Bool) {
   proved require has_any_written or @written().is_empty()
   claim @has_kept_pass(old self, has_any_written) and @is_stopped()
-  claim @has_ended_pass(old self, has_any_written)
+  claim every settings: Settings {
+    every playhead: Tick {
+      if (old self).is_in_step(playhead, true, settings) {
+        @is_stopped_from(old self, playhead, settings)
+      }
+    }
+  }
 
   if edit @automation is some(stored) { stored.end_pass(has_any_written) }
 }
@@ -212,7 +217,7 @@ pub fn Channel.can_retime(self, change: RateChange) -> Bool {
 
 pub fn Channel.retime(edit self, change: RateChange, playhead: Tick) {
   proved require @is_stopped() and @can_retime(change)
-  claim @has_retimed_mix(old self, change) and @earlier_mix() is none
+  claim @has_retimed_mix(old self, change)
 
   if edit @automation is some(stored) { stored.retime(change, playhead) }
 }

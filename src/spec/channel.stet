@@ -78,37 +78,29 @@ pub spec fn Channel.has_kept_pass(self, before: Channel, has_any_written: Bool) 
   }
 }
 
-pub spec fn Channel.has_ended_pass(self, before: Channel, has_any_written: Bool) -> Bool {
-  @differs_only_in_automation(before) and match (before.automation, @automation) {
-    (some(from), some(to)) => keeps_pass(from, to, has_any_written)
-    (none, none) => true
-    else => false
-  }
-}
-
 pub spec fn Channel.would_outlast_time(self, change: RateChange) -> Bool {
   targets = @stored_mix() else return false
   any target in targets { change.scale(target.time) > last_tick }
 }
 
+// Whether its mix has been moved to the new rate, with nothing left to undo.
 pub spec fn Channel.has_retimed_mix(self, before: Channel, change: RateChange) -> Bool {
-  match (before.stored_mix(), @stored_mix()) {
+  @earlier_mix() is none and match (before.stored_mix(), @stored_mix()) {
     (some(was), some(targets)) => is_retimed(was, targets, change)
     (none, none) => true
     else => false
   }
 }
 
-pub spec fn Channel.has_been_retimed(
+// What a stop and a retime have in common. Each changes only a stored mix, and leaves it stopped at
+// the playhead.
+pub spec fn Channel.is_stopped_from(
   self,
   before: Channel,
-  change: RateChange,
   playhead: Tick,
   settings: Settings,
 ) -> Bool {
   @differs_only_in_automation(before)
-    and @has_retimed_mix(before, change)
-    and @earlier_mix() is none
     and @is_in_step(playhead, false, settings)
     and @automation?.is_out_of_room() == before.automation?.is_out_of_room()
 }
