@@ -3,7 +3,7 @@
 import faders { Settings }
 import math { pi }
 import random
-import /simulation { Desk, Finger, Mechanics }
+import /simulation { Desk, Mechanics }
 import ./studio { Studio }
 
 const heavy = Mechanics { sticking: 70.0, sliding: 50.0, inertia: 450.0, drag: 8.0 }
@@ -115,29 +115,4 @@ test "a gloved hand that pulls a steadily gliding slider 2 cm in 200 ms can make
 
   studio.run(100)
   expect studio.edits[0].first()?.kind == :start
-}
-
-test "a smooth gloved pull of 18 mm in 400 ms makes an edit, against any fade" (seed: Int) {
-  var studio = Studio.learned(seed)
-  studio.send_all(1000)
-  studio.run(400)
-  studio.send_all(4000, after: each(1000, 3000, 10_000, 30_000))
-  studio.run(300 + seed.floor_mod(400))
-
-  from = studio.desk.sliders.map(slider => slider.position)
-  for tick in 1..=400 {
-    // This is the curve with the least jerk, which is how a hand reaches.
-    time = F64(tick) / 400.0
-    share = time.powi(3) * (10.0 - 15.0 * time + 6.0 * time * time)
-    for index in 0..16 {
-      studio.desk.sliders[index].finger = Finger {
-        position: from[index] - 737.0 * share,
-        is_gloved: true,
-      }
-    }
-
-    studio.run(1)
-  }
-
-  expect studio.edits.all(edits => edits.first()?.kind == :start)
 }

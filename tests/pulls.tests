@@ -66,6 +66,11 @@ test "a glove that keeps pace with a fade isn't noticed, however long it takes" 
   expect lost_count(fading_studio(1, 3000), pull) > 0
 }
 
+test "a smooth gloved pull of 18 mm in 400 ms makes an edit, against any fade" (seed: Int) {
+  pull = Pull { distance: -737, ticks: 400, curve: :smooth, is_gloved: true }
+  expect lost_count(fading_studio(seed, each(1000, 3000, 10_000, 30_000)), pull) == 0
+}
+
 test "no more quick gloved pulls of 18 mm are lost than README.md says" {
   set_time_limit(120s)
   var lost = [0, 0]

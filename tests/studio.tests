@@ -79,12 +79,21 @@ pub fn Studio.grab(edit self, slider: SliderIndex, is_gloved: Bool = false, stif
   }
 }
 
-pub fn Studio.drag(edit self, slider: SliderIndex, distance: Int, ticks: Int) {
-  for _ in 0..ticks {
-    edit finger = @desk.sliders[slider].finger else panic("grab the slider first")
-    finger.position += F64(distance) / F64(ticks)
+// Moves the finger on each of these sliders.
+fn Studio.pull(edit self, sliders: [SliderIndex], distance: Int, ticks: Int, curve: Curve) {
+  for tick in 0..ticks {
+    share = curve.share(F64(tick + 1) / F64(ticks)) - curve.share(F64(tick) / F64(ticks))
+    for slider in sliders {
+      edit finger = @desk.sliders[slider].finger else panic("grab the slider first")
+      finger.position += F64(distance) * share
+    }
+
     @run(1)
   }
+}
+
+pub fn Studio.drag(edit self, slider: SliderIndex, distance: Int, ticks: Int) {
+  @pull([slider], distance, ticks, :steady)
 }
 
 pub fn Studio.let_go(edit self, slider: SliderIndex) { @desk.sliders[slider].finger = none }
@@ -94,15 +103,7 @@ pub fn Studio.grab_all(edit self, is_gloved: Bool) {
 }
 
 pub fn Studio.pull_all(edit self, distance: Int, ticks: Int, curve: Curve = :steady) {
-  for tick in 0..ticks {
-    share = curve.share(F64(tick + 1) / F64(ticks)) - curve.share(F64(tick) / F64(ticks))
-    for edit slider in @desk.sliders {
-      edit finger = slider.finger else panic("grab the sliders first")
-      finger.position += F64(distance) * share
-    }
-
-    @run(1)
-  }
+  @pull(List.filled_by(16, slider => SliderIndex(slider)), distance, ticks, curve)
 }
 
 pub fn Studio.let_all_go(edit self) {
