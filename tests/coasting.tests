@@ -52,18 +52,8 @@ test "worn sliders make no edit, whichever way they're going when their power is
   (from, to) = each((0, 4095), (4095, 0))
   var studio = Studio(seed, Settings { top_speed: 16 }), rng = random.new(seed)
   studio.desk = Desk(seed, from)
-  for slider in 0..16 {
-    sliding = 30.0 + 40.0 * rng.float()
-    studio.desk.sliders[slider].mechanics = Mechanics {
-      sticking: 1.4 * sliding,
-      sliding,
-      inertia: 350.0 + 250.0 * rng.float(),
-      drag: 12.0 * rng.float(),
-    }
-
-    studio.send(slider, to)
-  }
-
+  studio.wear_out(edit rng)
+  studio.send_all(to)
   for slider in 0..16 {
     studio.run(15)
     studio.driver.clear_targets(slider)

@@ -2,11 +2,10 @@
 
 import faders { Settings }
 import random
-import /simulation { Mechanics }
 import ./scene {
   full_studio, is_flat, level_at, mixes_of, play_until, runs_straight, scene, targets_of,
 }
-import ./studio { Curve, Studio }
+import ./studio { Curve, Studio, jam }
 
 const flat = targets_of([(0, 3000), (12_000, 3000)])
 
@@ -124,7 +123,7 @@ test "a jam during a return keeps the dip for as long as it lasts, in one flat l
   var studio = dipped_studio(1)
   studio.let_all_go()
   studio.run(100)
-  studio.desk.sliders[0].mechanics = Mechanics { sticking: 2000.0, sliding: 2000.0 }
+  studio.desk.sliders[0].mechanics = jam
   play_until(edit studio, 11_000)
   studio.driver.stop()
 

@@ -1,6 +1,7 @@
 import faders { Settings, Speed, Target }
 import random
 import /simulation { Desk, Mechanics }
+import ./meddlers { Meddlers }
 import ./studio { Studio }
 
 test "a slider that's brushed at top speed coasts a long way, and makes no edit" {
@@ -108,22 +109,10 @@ test "a gesture comes back as a few edits, and replaying them retraces it" (
 
 // Studio checks the rules in each tick.
 test "the rules hold while sixteen fingers meddle with a wild mix" (seed: Int, top_speed: Speed) {
-  var studio = Studio(seed, Settings { top_speed }), rng = random.new(seed), speeds = [0.0; 16]
+  var studio = Studio(seed, Settings { top_speed }), rng = random.new(seed)
+  var meddlers = Meddlers { gloved_share: 0.5, stiffnesses: [0.0, 6.0, 12.0, 50.0] }
   studio.send_wild_mix(edit rng, 3000)
-  for _ in 0..3000 {
-    for slider in 0..16 {
-      match rng.below(600) {
-        0 => studio.grab(slider, rng.chance(0.5), [0.0, 6.0, 12.0, 50.0][rng.below(4)])
-        1 | 2 => studio.let_go(slider)
-        3..=8 => speeds[slider] = [0.0, 0.2, 3.0, 20.0][rng.below(4)] * (rng.float() - 0.5)
-        else => if edit studio.desk.sliders[slider].finger is some(finger) {
-          finger.position += speeds[slider]
-        }
-      }
-    }
-
-    studio.run(1)
-  }
+  for _ in 0..3000 { meddlers.tick(edit studio, edit rng) }
 
   // Whatever they did, each gesture ends, and each slider comes back to the mix.
   for slider in 0..16 {

@@ -2,7 +2,7 @@
 
 import faders { Settings, Speed, Target }
 import random
-import /simulation { Desk, Mechanics }
+import /simulation { Desk }
 import ./scene { full_studio, mixes_of, play_until, targets_of }
 import ./studio { Studio }
 
@@ -32,16 +32,9 @@ fn held_up_studio(seed: Int, call: Call, ticks: Int) -> Studio {
   studio
 }
 
-fn run_with_no_hold(edit studio: Studio, ticks: Int) {
-  for _ in 0..ticks {
-    studio.run(1)
-    for slider in 0..16 { expect not studio.driver.is_held(slider) }
-  }
-}
-
 test "sliders finish their fade after a call that holds up the ticks" {
   var studio = held_up_studio(each(0..4), each(Call.all), each(0, 5, 11, 20))
-  run_with_no_hold(edit studio, 500)
+  studio.run_with_no_hold(500)
   expect studio.edits.all(edits => edits.is_empty())
   expect every slider in 0..16 { studio.distance(slider, 3500) <= 12.0 }
 }
@@ -58,7 +51,7 @@ test "a load on one slider allows for a hold-up on all, even those with streamed
   studio.run(2240)
   studio.driver.load_mix(15, targets_of([(0, 3500)]))
   studio.hold_up(20)
-  run_with_no_hold(edit studio, 1000)
+  studio.run_with_no_hold(1000)
   expect studio.edits.all(edits => edits.is_empty())
   expect every slider in 0..16 { studio.distance(slider, 3500) <= 20.0 }
 }
@@ -118,7 +111,7 @@ test "no hold-up of 20 ms or less is taken for a hand, whatever the sliders are 
   var studio = Studio(seed, Settings { top_speed }), rng = random.new(seed)
   for slider in 0..16 { studio.driver.load_mix(slider, draw_mix(edit rng)) }
   for _ in 0..12 {
-    run_with_no_hold(edit studio, 1 + rng.below([10, 300][rng.below(2)]))
+    studio.run_with_no_hold(1 + rng.below([10, 300][rng.below(2)]))
     call = Call.all[rng.below(4)]
     match call {
       _ if studio.driver.is_playing and call != :locate => studio.driver.stop()
@@ -131,22 +124,13 @@ test "no hold-up of 20 ms or less is taken for a hand, whatever the sliders are 
     if rng.chance(0.5) { studio.driver.play() }
   }
 
-  run_with_no_hold(edit studio, 200)
+  studio.run_with_no_hold(200)
 }
 
 test "a slider that coasts through a hold-up makes no edit, even a worn one" (seed: Int) {
   var studio = full_studio(seed, targets_of([(0, 0)]), :latch, Settings { top_speed: 16 })
   var rng = random.new(seed)
-  for edit slider in studio.desk.sliders {
-    sliding = 30.0 + 40.0 * rng.float()
-    slider.mechanics = Mechanics {
-      sticking: 1.4 * sliding,
-      sliding,
-      inertia: 350.0 + 250.0 * rng.float(),
-      drag: 12.0 * rng.float(),
-    }
-  }
-
+  studio.wear_out(edit rng)
   for slider in 0..16 { studio.driver.load_mix(slider, targets_of([(0, 4095)])) }
   studio.run(150)
   for slider in 0..16 { studio.driver.unload_mix(slider) }

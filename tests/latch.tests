@@ -1,11 +1,11 @@
 // Latch mode goes on writing after the hand has left.
 
 import faders { Target }
-import /simulation { Mechanics }
 import ./scene {
   dip, full_studio, is_flat, level_at, mix_of, mixes_of, play_until, runs_straight, scene,
   scene_studio,
 }
+import ./studio { jam }
 
 test "a latched slider stays put, unpowered, and is written until the stop" {
   var studio = scene_studio(each(0..30), :latch)
@@ -74,7 +74,6 @@ test "one false touch overwrites the rest of a pass, and an undo mends it" {
 test "a jam counts as held, but writes nothing" {
   var studio = scene_studio(each(0..30), :latch)
   play_until(edit studio, 1000)
-  jam = Mechanics { sticking: 2000.0, sliding: 2000.0 }
   healthy = replace(edit studio.desk.sliders[0].mechanics, jam)
   play_until(edit studio, 1400)
   expect studio.driver.is_held(0)

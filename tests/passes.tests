@@ -2,7 +2,8 @@
 
 import faders { Mode, Settings, Target }
 import random
-import ./scene { level_at, mix_of }
+import ./meddlers { Meddlers }
+import ./scene { level_at, mix_of, mixes_of }
 import ./studio { Studio }
 
 const pass_ticks = 1500
@@ -28,20 +29,10 @@ fn wild_studio(edit rng: random.Rng) -> Studio {
 }
 
 fn meddle(edit studio: Studio, edit rng: random.Rng) -> List<List<Sample>> {
-  var samples = List.filled(16, List<Sample>()), speeds = [0.0; 16]
+  var samples = List.filled(16, List<Sample>())
+  var meddlers = Meddlers { gloved_share: 0.3, stiffnesses: [12.0] }
   for _ in 0..pass_ticks {
-    for slider in 0..16 {
-      match rng.below(600) {
-        0 => studio.grab(slider, rng.chance(0.3))
-        1 | 2 => studio.let_go(slider)
-        3..=8 => speeds[slider] = [0.0, 0.2, 3.0, 20.0][rng.below(4)] * (rng.float() - 0.5)
-        else => if edit studio.desk.sliders[slider].finger is some(finger) {
-          finger.position += speeds[slider]
-        }
-      }
-    }
-
-    studio.run(1)
+    meddlers.tick(edit studio, edit rng)
     for slider in 0..16 {
       samples[slider].push(Sample {
         is_held: studio.driver.is_held(slider),
@@ -84,7 +75,7 @@ fn expect_only_hands_wrote(studio: Studio, slider: Int, before: [Target], sample
 
 test "sixteen fingers change a mix only where they were, and undo takes it all back" (seed: Int) {
   var rng = random.new(seed), studio = wild_studio(edit rng)
-  before = List.filled_by(16, slider => mix_of(studio, slider))
+  before = mixes_of(studio)
   studio.driver.play()
   samples = meddle(edit studio, edit rng)
   studio.driver.stop()
@@ -92,6 +83,6 @@ test "sixteen fingers change a mix only where they were, and undo takes it all b
     expect_only_hands_wrote(studio, slider, before[slider], samples[slider])
   }
 
-  if List.filled_by(16, slider => mix_of(studio, slider)) != before { studio.driver.undo() }
-  expect List.filled_by(16, slider => mix_of(studio, slider)) == before
+  if mixes_of(studio) != before { studio.driver.undo() }
+  expect mixes_of(studio) == before
 }

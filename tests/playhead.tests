@@ -113,7 +113,6 @@ test "no stop or locate is mistaken for a hand" (seed: Int, top_speed: Speed) {
       else => {}
     }
 
-    studio.run(1)
-    for slider in 0..16 { expect not studio.driver.is_held(slider) }
+    studio.run_with_no_hold(1)
   }
 }

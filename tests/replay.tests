@@ -1,6 +1,5 @@
 import faders { Settings }
-import /simulation { Mechanics }
-import ./studio { Studio }
+import ./studio { Studio, jam }
 
 test "sixteen sliders go to their own targets at once, and then fall silent" (seed: Int) {
   var studio = Studio(seed)
@@ -110,7 +109,7 @@ test "a slider that jams within tolerance of its target is switched off within 6
   studio.send(0, 1500)
   dirt = each(1488.0, 1494.0)
   while studio.desk.sliders[0].position < dirt { studio.run(1) }
-  studio.desk.sliders[0].mechanics = Mechanics { sticking: 2000.0, sliding: 2000.0 }
+  studio.desk.sliders[0].mechanics = jam
   studio.run(60)
 
   powered = studio.powered_ticks[0]

@@ -118,10 +118,7 @@ test "a slider that gets dirty, or is cleaned, is learned again" {
 test "no mix is mistaken for a hand" (seed: Int, top_speed: Speed) {
   var studio = Studio(seed, Settings { top_speed }), rng = random.new(seed)
   studio.send_wild_mix(edit rng, 2500)
-  for _ in 0..3000 {
-    studio.run(1)
-    for slider in 0..16 { expect not studio.driver.is_held(slider) }
-  }
+  studio.run_with_no_hold(3000)
 }
 
 test "a loose slider that coasts on after the mix has turned isn't mistaken for a held one" {
@@ -216,6 +213,6 @@ test "no mix that stops and goes is mistaken for a hand, even with lone spikes" 
     }
 
     studio.tick(readings)
-    for slider in 0..16 { expect not studio.driver.is_held(slider) }
+    studio.expect_no_hold()
   }
 }

@@ -3,7 +3,7 @@
 
 import faders { Driver, HandEdit, Position, Settings, SliderIndex, Target }
 import random
-import /simulation { Desk, Finger }
+import /simulation { Desk, Finger, Mechanics }
 
 pub data Studio {
   driver: Driver,
@@ -17,6 +17,9 @@ pub data Studio {
   // Whether a finger has exerted any force on each slider since its motor last ran.
   was_pushed: [Bool; 16] = [false; 16],
 }
+
+// No motor can move a slider with these.
+pub const jam = Mechanics { sticking: 2000.0, sliding: 2000.0 }
 
 // How a hand's speed changes in a pull. A smooth one has the least jerk, which is how a hand
 // reaches.
@@ -43,6 +46,19 @@ pub fn Studio.learned(seed: Int) -> Studio {
   studio.send_all(500)
   studio.run(500)
   studio
+}
+
+// Makes every slider looser and heavier than any from `Mechanics.draw`, so that it coasts longer.
+pub fn Studio.wear_out(edit self, edit rng: random.Rng) {
+  for edit slider in @desk.sliders {
+    sliding = 30.0 + 40.0 * rng.float()
+    slider.mechanics = Mechanics {
+      sticking: 1.4 * sliding,
+      sliding,
+      inertia: 350.0 + 250.0 * rng.float(),
+      drag: 12.0 * rng.float(),
+    }
+  }
 }
 
 pub fn Studio.send(edit self, slider: SliderIndex, position: Position, after: Int = 1) {
@@ -112,6 +128,17 @@ pub fn Studio.let_all_go(edit self) {
 
 pub fn Studio.run(edit self, ticks: Int) {
   for _ in 0..ticks { @tick(@desk.read()) }
+}
+
+pub fn Studio.run_with_no_hold(edit self, ticks: Int) {
+  for _ in 0..ticks {
+    @run(1)
+    @expect_no_hold()
+  }
+}
+
+pub fn Studio.expect_no_hold(self) {
+  for slider in 0..16 { expect not @driver.is_held(slider) }
 }
 
 // A slow call keeps the driver from ticking, so the motors run on at their last powers.
