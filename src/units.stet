@@ -1,4 +1,5 @@
-// The numbers that pass between the driver and the hardware.
+// The numbers that pass between the driver and the hardware. Other sliders would need these
+// checked, and the constants in glide.stet, friction.stet, coast.stet and hand.stet too.
 
 pub const slider_count = 16
 pub const max_position = 4095

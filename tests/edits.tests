@@ -46,7 +46,7 @@ test "a relaxed finger that keeps still makes no edit when it springs back" {
   expect studio.edits[0].is_empty()
 }
 
-// The seeds are fixed because of the limit in NOTES.md: up to once in 2,000 times, one of the
+// The seeds are fixed because of the limit in README.md: up to once in 2,000 times, one of the
 // softer fingers springs back so slowly that it outlasts the wait.
 test "no finger that keeps still makes an edit, however soft, and whatever move it meets" {
   (seed, top_speed) = (each(0..30), each(6, 16))
