@@ -317,6 +317,7 @@ pub fn Driver.retime(edit self, old_rate: FrameRate, new_rate: FrameRate) fails 
       identical(@channels[other], old @channels[other])
     }
 
+    // This one is kept for importers too.
     invariant every done in 0..slider {
       @channels[done].has_retimed_mix(old @channels[done], change)
         and @channels[done].is_stopped_from(old @channels[done], @playhead, @settings)
